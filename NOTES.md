@@ -1,0 +1,16 @@
+# Notes
+
+## Open questions
+- **How wide is a word?** SPEC.md doesn't say. A word here is a machine word of any width from 1 to
+  64 bits, so a generator with a larger state, such as xoshiro256, isn't covered.
+- **How short is a "short" operation list?** SPEC.md asks only that it's equivalent. The package
+  searches for a short one, and doesn't promise the shortest.
+
+## Rules that must always hold
+1. A map does to every word just what the shifts, rotations, masks and exclusive-ors that built it
+   would do, and adding or composing maps is the same as adding or chaining their outputs.
+2. A map raised to a power equals applying it that many times.
+3. Inversion either succeeds exactly, or returns two different words with the same output.
+4. The inputs that I'm given for an output are all of its inputs, each once, and no others.
+5. An output bit is said to depend on an input bit exactly when flipping that input flips it.
+6. The emitted operations reproduce the map on every word.
