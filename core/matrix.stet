@@ -1,0 +1,58 @@
+// Matrices of bits, in which adding is exclusive-or.
+import ./words { Bit, Width, fits, if_set, ones, unit }
+
+part proofs/matrix
+
+// Item i is column i, which is what the word with only bit i turns into. A matrix for narrower
+// words is padded with zeros.
+pub type Matrix = [u64; 64]
+
+pub const zero: Matrix = [0; 64]
+
+pub fn identity(width: Width) -> Matrix {
+  claim every i in 0..64 {
+    result[i] == if i < width { unit(i) } else { 0 }
+  }
+
+  var columns = zero
+  for i in 0..width { columns[i] = unit(i) }
+  columns
+}
+
+// The exclusive-or of the columns that a word's bits pick.
+pub simd fn times(matrix: Matrix, word: u64) -> u64 {
+  claim result == image(matrix, word)
+
+  var total: u64 = 0
+  for i in 0..64 {
+    invariant total == partial_image(matrix, word, i)
+
+    total ^= if_set(word, i, matrix[i])
+  }
+
+  total
+}
+
+pub fn sum(a: Matrix, b: Matrix) -> Matrix {
+  claim every i in 0..64 { result[i] == a[i] ^ b[i] }
+
+  var columns = a
+  for i in 0..64 { columns[i] ^= b[i] }
+  columns
+}
+
+// What a matrix turns a word into.
+pub spec fn image(matrix: Matrix, word: u64) -> u64 { partial_image(matrix, word, 64) }
+
+// The same, counting only the word's lowest bits.
+pub spec fn partial_image(matrix: Matrix, word: u64, bits: Int) -> u64 {
+  require 0 <= bits <= 64
+
+  if bits == 0 { return 0 }
+  partial_image(matrix, word, bits - 1) ^ if_set(word, bits - 1, matrix[bits - 1])
+}
+
+// Whether a matrix only reads and writes bits within the width.
+pub spec fn is_within(matrix: Matrix, width: Width) -> Bool {
+  every i in 0..64 { fits(matrix[i], width) and (i < width or matrix[i] == 0) }
+}

@@ -1,0 +1,50 @@
+// The laws of matrices. Each is about a word's n lowest bits, and is proved by induction on n. For
+// the law about whole words, pass 64.
+part of matrix
+
+pub proof fn image_of_zero(matrix: Matrix, n: Int) {
+  require 0 <= n <= 64
+  claim partial_image(matrix, 0, n) == 0
+
+  if n > 0 { image_of_zero(matrix, n - 1) }
+}
+
+pub proof fn image_of_unit(matrix: Matrix, bit: Bit, n: Int) {
+  require 0 <= n <= 64
+  claim partial_image(matrix, unit(bit), n) == if bit < n { matrix[bit] } else { 0 }
+
+  if n > 0 { image_of_unit(matrix, bit, n - 1) }
+}
+
+// An image has no bit that all the columns lack.
+pub proof fn image_avoids(matrix: Matrix, word: u64, mask: u64, n: Int) {
+  require 0 <= n <= 64, every i in 0..64 { matrix[i] & mask == 0 }
+  claim partial_image(matrix, word, n) & mask == 0
+
+  if n > 0 { image_avoids(matrix, word, mask, n - 1) }
+}
+
+pub proof fn image_by_identity(matrix: Matrix, width: Width, word: u64, n: Int) {
+  require 0 <= n <= 64, fits(word, width), every i in 0..width { matrix[i] == unit(i) }
+  claim partial_image(matrix, word, n) == if n == 0 { 0 } else { word & ones(n) }
+
+  if n > 0 {
+    image_by_identity(matrix, width, word, n - 1)
+    words.one_more_bit(word, width, n - 1)
+  }
+}
+
+pub proof fn image_by_sum(total: Matrix, a: Matrix, b: Matrix, word: u64, n: Int) {
+  require 0 <= n <= 64, every i in 0..64 { total[i] == a[i] ^ b[i] }
+  claim partial_image(total, word, n) == partial_image(a, word, n) ^ partial_image(b, word, n)
+
+  if n > 0 {
+    image_by_sum(total, a, b, word, n - 1)
+    words.regroup(
+      partial_image(a, word, n - 1),
+      partial_image(b, word, n - 1),
+      if_set(word, n - 1, a[n - 1]),
+      if_set(word, n - 1, b[n - 1]),
+    )
+  }
+}

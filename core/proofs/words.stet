@@ -1,0 +1,13 @@
+// Facts about the bits of words.
+part of words
+
+pub proof fn regroup(a: u64, b: u64, c: u64, d: u64) {
+  claim (a ^ b) ^ (c ^ d) == (a ^ c) ^ (b ^ d) by bits
+}
+
+pub proof fn one_more_bit(word: u64, width: Width, bit: Bit) {
+  require fits(word, width)
+  claim if bit >= width { not has_bit(word, bit) } by bits
+  claim word & ones(bit + 1)
+    == (if bit == 0 { 0 } else { word & ones(bit) }) ^ if_set(word, bit, unit(bit)) by bits
+}

@@ -1,0 +1,27 @@
+// Words of 1 to 64 bits, each of which is kept in the low bits of a u64.
+
+part proofs/words
+
+// The number of bits in a word.
+pub type Width = Int where 1 <= it <= 64
+
+// The position of a bit, where 0 is the lowest.
+pub type Bit = Int where 0 <= it < 64
+
+// The word whose bits are all set.
+pub fn ones(width: Width) -> u64 {
+  claim every bit in 0..64 { has_bit(result, bit) == (bit < width) }
+
+  u64.max_value() >> (64 - width)
+}
+
+// Whether a number has no bits beyond the width.
+pub fn fits(word: u64, width: Width) -> Bool { word & ~ones(width) == 0 }
+
+// The word that has only this bit.
+pub fn unit(bit: Bit) -> u64 { u64(1) << bit }
+
+// Returns the value if the word has this bit, and otherwise 0.
+pub inline fn if_set(word: u64, bit: Bit, value: u64) -> u64 {
+  if (word >> bit) & 1 == 1 { value } else { 0 }
+}
