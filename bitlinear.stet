@@ -4,13 +4,19 @@
 pub module
 
 import ./core/matrix { Matrix, image, is_within }
-import ./core/words { fits, ones, unit }
+import ./core/terms { Term }
+import ./core/words { every_bit, fits, ones, unit }
+
+part steps, proofs/maps
 
 // The number of bits in a word, from 1 to 64. A word is kept in the low bits of a u64.
 pub type Width = words.Width
 
 // The position of a bit, where 0 is the lowest.
 pub type Bit = words.Bit
+
+// How many places a word is shifted or rotated by, from 0 to 63.
+pub type Distance = terms.Distance
 
 // A function from words to words of the same width: a matrix of bits, with a constant added. Two
 // maps are `==` if they have the same width and agree on every word.
@@ -54,7 +60,7 @@ pub fn LinearMap.columns(self) -> List<u64> { copy @matrix[..@width] }
 pub fn LinearMap.apply(self, word: u64) -> u64 {
   require fits(word, @width)
   claim result == @output(word)
-  claim fits(result, @width) by { matrix.image_avoids(@matrix, word, ~ones(@width), 64) }
+  claim fits(result, @width) by { output_fits(self, word) }
 
   matrix.times(@matrix, word) ^ @constant
 }

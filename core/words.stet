@@ -8,11 +8,14 @@ pub type Width = Int where 1 <= it <= 64
 // The position of a bit, where 0 is the lowest.
 pub type Bit = Int where 0 <= it < 64
 
+// A mask that keeps all of a word, whatever its width.
+pub const every_bit: u64 = 0xffff_ffff_ffff_ffff
+
 // The word whose bits are all set.
 pub fn ones(width: Width) -> u64 {
   claim every bit in 0..64 { has_bit(result, bit) == (bit < width) }
 
-  u64.max_value() >> (64 - width)
+  every_bit >> (64 - width)
 }
 
 // Whether a number has no bits beyond the width.

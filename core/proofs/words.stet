@@ -11,3 +11,7 @@ pub proof fn one_more_bit(word: u64, width: Width, bit: Bit) {
   claim word & ones(bit + 1)
     == (if bit == 0 { 0 } else { word & ones(bit) }) ^ if_set(word, bit, unit(bit)) by bits
 }
+
+pub proof fn mask_of_xor(a: u64, b: u64, mask: u64) {
+  claim (a ^ b) & mask == (a & mask) ^ (b & mask) by bits
+}

@@ -1,0 +1,97 @@
+// Terms are linear, so a matrix can do what a term does.
+part of terms
+
+pub proof fn value_fits(term: Term, word: u64, width: Width) {
+  claim fits(term.value(word, width), width)
+  claim term.value(0, width) == 0
+}
+
+pub proof fn value_of_xor(term: Term, a: u64, b: u64, width: Width) {
+  claim term.value(a ^ b, width) == term.value(a, width) ^ term.value(b, width)
+
+  if term.shift is :left(distance) { shifts_of_xor(a, b, distance) }
+  if term.shift is :right(distance) { shifts_of_xor(a, b, distance) }
+  if term.shift is :rotate_left(distance) { rotation_of_xor(a, b, distance % width, width) }
+  words.mask_of_xor(term.shift.move(a, width), term.shift.move(b, width), term.mask & ones(width))
+}
+
+proof fn shifts_of_xor(a: u64, b: u64, distance: Distance) {
+  claim (a ^ b) <<% distance == (a <<% distance) ^ (b <<% distance) by bits
+  claim (a ^ b) >> distance == (a >> distance) ^ (b >> distance) by bits
+}
+
+proof fn rotation_of_xor(a: u64, b: u64, distance: Distance, width: Width) {
+  require distance < width
+  claim rotated(a ^ b, distance, width) == rotated(a, distance, width) ^ rotated(b, distance, width)
+
+  if distance > 0 {
+    low_a = a & ones(width)
+    low_b = b & ones(width)
+    shifts_of_xor(a, b, distance)
+    words.mask_of_xor(a, b, ones(width))
+    shifts_of_xor(low_a, low_b, width - distance)
+    words.regroup(
+      a <<% distance,
+      b <<% distance,
+      low_a >> (width - distance),
+      low_b >> (width - distance),
+    )
+  }
+}
+
+// The simplest terms, in the language's own operators.
+pub proof fn simple_terms(word: u64, distance: Distance, mask: u64, width: Width) {
+  require fits(word, width)
+
+  spec left = Term { shift: :left(distance), mask: words.every_bit }
+  spec right = Term { shift: :right(distance), mask: words.every_bit }
+  spec masked = Term { shift: :left(0), mask }
+  claim left.value(word, width) == (word <<% distance) & ones(width)
+  claim right.value(word, width) == word >> distance
+  claim masked.value(word, width) == word & mask
+}
+
+pub proof fn image_after(
+  moved: Matrix,
+  columns: Matrix,
+  term: Term,
+  width: Width,
+  word: u64,
+  n: Int,
+) {
+  require 0 <= n <= 64, every i in 0..64 { moved[i] == term.value(columns[i], width) }
+  claim partial_image(moved, word, n) == term.value(partial_image(columns, word, n), width)
+
+  value_fits(term, 0, width)
+  if n > 0 {
+    image_after(moved, columns, term, width, word, n - 1)
+    value_of_xor(
+      term,
+      partial_image(columns, word, n - 1),
+      if_set(word, n - 1, columns[n - 1]),
+      width,
+    )
+  }
+}
+
+pub proof fn rotation_moves_bits(word: u64, distance: Distance, width: Width) {
+  spec rotation = Term { shift: :rotate_left(distance), mask: words.every_bit }
+  claim every bit in 0..width {
+    has_bit(rotation.value(word, width), (bit + distance) % width) == has_bit(word, bit)
+  } by {
+    rotation_moves_bit(word, distance, width, bit)
+  }
+}
+
+proof fn rotation_moves_bit(word: u64, distance: Distance, width: Width, bit: words.Bit) {
+  require bit < width
+  claim has_bit(
+    rotated(word, distance % width, width) & (words.every_bit & ones(width)),
+    (bit + distance) % width,
+  ) == has_bit(word, bit) by bits
+}
+
+pub proof fn opposite_rotation(bit: words.Bit, distance: Distance, width: Width) {
+  require bit < width
+  claim ((bit + distance) % width + (width - distance % width) % width) % width == bit by bits
+}

@@ -1,0 +1,43 @@
+// A shifted and masked copy of a word. Every map is an exclusive-or of these and a constant.
+import ./matrix { Matrix, partial_image }
+import ./words { Width, fits, if_set, ones }
+
+part proofs/terms
+
+// How many places a word is shifted or rotated by.
+pub type Distance = Int where 0 <= it < 64
+
+// Shifts fill with zeros. Left is toward the high bits.
+pub type Shift = left(Distance) | right(Distance) | rotate_left(Distance)
+
+// The word is shifted first, and then only the mask's bits are kept.
+pub data Term { shift: Shift, mask: u64 }
+
+pub fn Term.value(self, word: u64, width: Width) -> u64 {
+  @shift.move(word, width) & (@mask & ones(width))
+}
+
+// This leaves stray bits beyond the width, for the caller to mask off.
+fn Shift.move(self, word: u64, width: Width) -> u64 {
+  match self {
+    :left(distance) => word <<% distance
+    :right(distance) => word >> distance
+    :rotate_left(distance) => rotated(word, distance % width, width)
+  }
+}
+
+fn rotated(word: u64, distance: Distance, width: Width) -> u64 {
+  require distance < width
+
+  if distance == 0 { return word }
+  (word <<% distance) ^ ((word & ones(width)) >> (width - distance))
+}
+
+// The matrix that does what this one does, and then takes the term's value.
+pub fn after(columns: Matrix, term: Term, width: Width) -> Matrix {
+  claim every i in 0..64 { result[i] == term.value(columns[i], width) }
+
+  var moved = columns
+  for i in 0..64 { moved[i] = term.value(columns[i], width) }
+  moved
+}
