@@ -3,6 +3,7 @@
 
 pub module
 
+import ./core/lookup
 import ./core/matrix { Matrix, image, is_within }
 import ./core/terms { Term }
 import ./core/words { every_bit, fits, ones, unit }
@@ -82,4 +83,23 @@ pub fn LinearMap.add(self, other: LinearMap) -> LinearMap {
     matrix: matrix.sum(@matrix, other.matrix),
     constant: @constant ^ other.constant,
   }
+}
+
+// The map that applies this one first, and then the next.
+pub fn LinearMap.then(self, next: LinearMap) -> LinearMap {
+  require next.width == @width
+  claim result.width == @width
+  claim every word: u64 { result.output(word) == next.output(@output(word)) } by {
+    matrix.image_by_product(result.matrix, next.matrix, @matrix, word, 64)
+    matrix.image_of_xor(next.matrix, image(@matrix, word), @constant, 64)
+    words.associate(
+      image(next.matrix, image(@matrix, word)),
+      image(next.matrix, @constant),
+      next.constant,
+    )
+  }
+
+  product = lookup.product(next.matrix, @matrix)
+  proof matrix.product_is_within(product, next.matrix, @matrix, @width)
+  LinearMap { width: @width, matrix: product, constant: next.apply(@constant) }
 }

@@ -23,3 +23,10 @@ test "adding maps adds their outputs" (first: Sample, seed: u32, word: u64) {
   expected = first.model().apply(input) ^ second.model().apply(input)
   expect first.map().add(second.map()).apply(input) == expected
 }
+
+test "composing maps chains their outputs" (first: Sample, seed: u32, word: u64) {
+  second = Sample { ..first, seed }
+  input = cut(word, first.width)
+  expected = second.model().apply(first.model().apply(input))
+  expect first.map().then(second.map()).apply(input) == expected
+}

@@ -48,3 +48,41 @@ pub proof fn image_by_sum(total: Matrix, a: Matrix, b: Matrix, word: u64, n: Int
     )
   }
 }
+
+pub proof fn image_of_xor(matrix: Matrix, a: u64, b: u64, n: Int) {
+  require 0 <= n <= 64
+  claim partial_image(matrix, a ^ b, n) == partial_image(matrix, a, n) ^ partial_image(matrix, b, n)
+
+  if n > 0 {
+    image_of_xor(matrix, a, b, n - 1)
+    words.if_set_of_xor(a, b, n - 1, matrix[n - 1])
+    words.regroup(
+      partial_image(matrix, a, n - 1),
+      partial_image(matrix, b, n - 1),
+      if_set(a, n - 1, matrix[n - 1]),
+      if_set(b, n - 1, matrix[n - 1]),
+    )
+  }
+}
+
+pub proof fn image_by_product(product: Matrix, second: Matrix, first: Matrix, word: u64, n: Int) {
+  require 0 <= n <= 64, every i in 0..64 { product[i] == image(second, first[i]) }
+  claim partial_image(product, word, n) == image(second, partial_image(first, word, n))
+
+  image_of_zero(second, 64)
+  if n > 0 {
+    image_by_product(product, second, first, word, n - 1)
+    image_of_xor(second, partial_image(first, word, n - 1), if_set(word, n - 1, first[n - 1]), 64)
+  }
+}
+
+pub proof fn product_is_within(product: Matrix, second: Matrix, first: Matrix, width: Width) {
+  require is_within(second, width), is_within(first, width)
+  require every i in 0..64 { product[i] == image(second, first[i]) }
+  claim is_within(product, width)
+
+  image_of_zero(second, 64)
+  prove every i in 0..64 { fits(product[i], width) } by {
+    image_avoids(second, first[i], ~ones(width), 64)
+  }
+}

@@ -15,3 +15,9 @@ pub proof fn one_more_bit(word: u64, width: Width, bit: Bit) {
 pub proof fn mask_of_xor(a: u64, b: u64, mask: u64) {
   claim (a ^ b) & mask == (a & mask) ^ (b & mask) by bits
 }
+
+pub proof fn if_set_of_xor(a: u64, b: u64, bit: Bit, value: u64) {
+  claim if_set(a ^ b, bit, value) == if_set(a, bit, value) ^ if_set(b, bit, value) by bits
+}
+
+pub proof fn associate(a: u64, b: u64, c: u64) { claim (a ^ b) ^ c == a ^ (b ^ c) by bits }

@@ -1,0 +1,26 @@
+// Times each call on dense maps of 64 bits.
+import bitlinear
+import random
+import extra/timing
+
+fn random_word(edit rng: random.Rng) -> u64 {
+  (u64(rng.below(1 << 32)) << 32) | u64(rng.below(1 << 32))
+}
+
+fn random_words(edit rng: random.Rng, count: Size) -> List<u64> {
+  List.filled_by(count, _ => random_word(edit rng))
+}
+
+fn main() {
+  var rng = random.new(1)
+  maps =
+    timing.inputs(List.filled_by(16, _ => bitlinear.from_columns(random_words(edit rng, 64), 1)))
+  dense = bitlinear.from_columns(random_words(edit rng, 64))
+  words = timing.inputs(random_words(edit rng, 1000))
+  report = timing.run((edit bench) => {
+    bench.time("apply", words, word => dense.apply(word))
+    bench.time("then", maps, map => map.then(dense))
+  })
+
+  Console.print(report.text())
+}
