@@ -3,12 +3,13 @@
 
 pub module
 
+import big
 import ./core/lookup
 import ./core/matrix { Matrix, image, is_within }
 import ./core/terms { Term }
 import ./core/words { every_bit, fits, ones, unit }
 
-part steps, proofs/maps
+part steps, powers, proofs/maps
 
 // The number of bits in a word, from 1 to 64. A word is kept in the low bits of a u64.
 pub type Width = words.Width
