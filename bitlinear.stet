@@ -1,15 +1,16 @@
 // Shifts, rotations, masks and exclusive-ors of bit words, as values that compose, invert and take
-// huge powers, and turn back into short lists of operations.
+// huge powers, inverses, and turn back into short lists of operations.
 
 pub module
 
 import big
+import ./core/elimination { Reduction }
 import ./core/lookup
 import ./core/matrix { Matrix, image, is_within }
 import ./core/terms { Term }
 import ./core/words { every_bit, fits, ones, unit }
 
-part steps, powers, proofs/maps
+part steps, powers, inverses, proofs/maps
 
 // The number of bits in a word, from 1 to 64. A word is kept in the low bits of a u64.
 pub type Width = words.Width

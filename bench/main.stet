@@ -20,6 +20,7 @@ fn main() {
   report = timing.run((edit bench) => {
     bench.time("apply", words, word => dense.apply(word))
     bench.time("then", maps, map => map.then(dense))
+    bench.time("inverse", maps, map => map.inverse() catch _ { map })
     bench.time("power, 2^64 - 1", maps, map => map.power(u64.max_value()))
   })
 

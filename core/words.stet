@@ -5,6 +5,9 @@ part proofs/words
 // The number of bits in a word.
 pub type Width = Int where 1 <= it <= 64
 
+// A number of bits that may be 0.
+pub type BitCount = Int where 0 <= it <= 64
+
 // The position of a bit, where 0 is the lowest.
 pub type Bit = Int where 0 <= it < 64
 
@@ -12,14 +15,14 @@ pub type Bit = Int where 0 <= it < 64
 pub const every_bit: u64 = 0xffff_ffff_ffff_ffff
 
 // The word whose bits are all set.
-pub fn ones(width: Width) -> u64 {
+pub fn ones(width: BitCount) -> u64 {
   claim every bit in 0..64 { has_bit(result, bit) == (bit < width) }
 
-  every_bit >> (64 - width)
+  if width == 0 { 0 } else { every_bit >> (64 - width) }
 }
 
 // Whether a number has no bits beyond the width.
-pub fn fits(word: u64, width: Width) -> Bool { word & ~ones(width) == 0 }
+pub fn fits(word: u64, width: BitCount) -> Bool { word & ~ones(width) == 0 }
 
 // The word that has only this bit.
 pub fn unit(bit: Bit) -> u64 { u64(1) << bit }

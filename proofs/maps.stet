@@ -4,7 +4,7 @@ part of bitlinear
 proof fn output_fits(map: LinearMap, word: u64) {
   claim fits(map.output(word), map.width)
 
-  matrix.image_avoids(map.matrix, word, ~ones(map.width), 64)
+  matrix.image_fits(map.matrix, word, map.width)
 }
 
 proof fn repeats_add(map: LinearMap, first: Int, second: Int, word: u64) {
@@ -37,4 +37,29 @@ proof fn one_more_high_bit(number: Int, bit: Int) {
   require number >= 0, bit >= 0
   claim high_bits(number, bit + 1) >= 0
   claim high_bits(number, bit) == 2 * high_bits(number, bit + 1) + high_bits(number, bit) % 2
+}
+
+proof fn is_inverse(inverse: LinearMap, map: LinearMap, r: Reduction) {
+  require r.covers(map.matrix, map.width, map.width)
+  require r.nullity == 0, every i in 0..64 { r.missed[i] == 0 }
+  require inverse.width == map.width, identical(inverse.matrix, r.undo)
+  require inverse.constant == image(r.undo, map.constant)
+  claim inverse.undoes(map) and map.undoes(inverse)
+
+  prove every word: u64 {
+    if fits(word, map.width) { inverse.output(map.output(word)) == word }
+  } by {
+    elimination.undo_is_exact(r, map.matrix, map.width, word)
+    matrix.image_of_xor(r.undo, image(map.matrix, word), map.constant, 64)
+    words.cancel(word, inverse.constant)
+  }
+
+  prove every word: u64 {
+    if fits(word, map.width) { map.output(inverse.output(word)) == word }
+  } by {
+    elimination.undo_is_exact(r, map.matrix, map.width, word)
+    elimination.undo_is_exact(r, map.matrix, map.width, map.constant)
+    matrix.image_of_xor(map.matrix, image(r.undo, word), inverse.constant, 64)
+    words.cancel(word, map.constant)
+  }
 }

@@ -24,9 +24,9 @@ pub proof fn image_avoids(matrix: Matrix, word: u64, mask: u64, n: Int) {
   if n > 0 { image_avoids(matrix, word, mask, n - 1) }
 }
 
-pub proof fn image_by_identity(matrix: Matrix, width: Width, word: u64, n: Int) {
+pub proof fn image_by_identity(matrix: Matrix, width: words.BitCount, word: u64, n: Int) {
   require 0 <= n <= 64, fits(word, width), every i in 0..width { matrix[i] == unit(i) }
-  claim partial_image(matrix, word, n) == if n == 0 { 0 } else { word & ones(n) }
+  claim partial_image(matrix, word, n) == word & ones(n)
 
   if n > 0 {
     image_by_identity(matrix, width, word, n - 1)
@@ -82,7 +82,30 @@ pub proof fn product_is_within(product: Matrix, second: Matrix, first: Matrix, w
   claim is_within(product, width)
 
   image_of_zero(second, 64)
-  prove every i in 0..64 { fits(product[i], width) } by {
-    image_avoids(second, first[i], ~ones(width), 64)
+  prove every i in 0..64 { fits(product[i], width) } by { image_fits(second, first[i], width) }
+}
+
+// The columns that a word doesn't pick make no difference to its image.
+pub proof fn images_agree(a: Matrix, b: Matrix, width: words.BitCount, word: u64, n: Int) {
+  require 0 <= n <= 64, fits(word, width), every i in 0..width { a[i] == b[i] }
+  claim partial_image(a, word, n) == partial_image(b, word, n)
+
+  if n > 0 {
+    images_agree(a, b, width, word, n - 1)
+    words.one_more_bit(word, width, n - 1)
   }
+}
+
+pub proof fn image_by_zero(matrix: Matrix, word: u64) {
+  require every i in 0..64 { matrix[i] == 0 }
+  claim image(matrix, word) == 0
+
+  image_avoids(matrix, word, words.every_bit, 64)
+}
+
+pub proof fn image_fits(matrix: Matrix, word: u64, width: words.BitCount) {
+  require every i in 0..64 { fits(matrix[i], width) }
+  claim fits(image(matrix, word), width)
+
+  image_avoids(matrix, word, ~ones(width), 64)
 }

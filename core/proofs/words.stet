@@ -5,11 +5,10 @@ pub proof fn regroup(a: u64, b: u64, c: u64, d: u64) {
   claim (a ^ b) ^ (c ^ d) == (a ^ c) ^ (b ^ d) by bits
 }
 
-pub proof fn one_more_bit(word: u64, width: Width, bit: Bit) {
+pub proof fn one_more_bit(word: u64, width: BitCount, bit: Bit) {
   require fits(word, width)
   claim if bit >= width { not has_bit(word, bit) } by bits
-  claim word & ones(bit + 1)
-    == (if bit == 0 { 0 } else { word & ones(bit) }) ^ if_set(word, bit, unit(bit)) by bits
+  claim word & ones(bit + 1) == (word & ones(bit)) ^ if_set(word, bit, unit(bit)) by bits
 }
 
 pub proof fn mask_of_xor(a: u64, b: u64, mask: u64) {
@@ -21,3 +20,35 @@ pub proof fn if_set_of_xor(a: u64, b: u64, bit: Bit, value: u64) {
 }
 
 pub proof fn associate(a: u64, b: u64, c: u64) { claim (a ^ b) ^ c == a ^ (b ^ c) by bits }
+
+pub proof fn cancel(a: u64, b: u64) {
+  claim (a ^ b) ^ a == b and a ^ (b ^ a) == b and (a ^ b) ^ b == a by bits
+}
+
+pub proof fn cancel_in_both(a: u64, b: u64, c: u64) { claim (a ^ c) ^ (b ^ c) == a ^ b by bits }
+
+pub proof fn unit_fits(bit: Bit, width: BitCount) {
+  claim fits(unit(bit), width) == (bit < width) by bits
+}
+
+pub proof fn xor_fits(a: u64, b: u64, width: BitCount) {
+  require fits(a, width), fits(b, width)
+  claim fits(a ^ b, width) by bits
+}
+
+pub proof fn fits_wider(word: u64, width: BitCount, wider: BitCount) {
+  require fits(word, width), width <= wider
+  claim fits(word, wider) by bits
+}
+
+pub proof fn no_bit_is_left(word: u64, mask: u64, width: BitCount) {
+  require fits(word, width), fits(mask, width), mask.count_ones() == width, word & mask == 0
+  claim word == 0 by bits
+}
+
+pub proof fn if_set_picks(word: u64, bit: Bit, value: u64) {
+  claim if_set(word, bit, value) == if has_bit(word, bit) { value } else { 0 }
+  claim if_set(0, bit, value) == 0
+}
+
+pub proof fn only_zero_has_no_width(word: u64) { claim fits(word, 0) == (word == 0) }
