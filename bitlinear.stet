@@ -10,10 +10,13 @@ import ./core/matrix { Matrix, image, is_within }
 import ./core/terms { Term }
 import ./core/words { every_bit, fits, ones, unit }
 
-part steps, powers, inverses, proofs/maps
+part steps, powers, inverses, inputs, proofs/maps, proofs/inputs
 
 // The number of bits in a word, from 1 to 64. A word is kept in the low bits of a u64.
 pub type Width = words.Width
+
+// A number of bits, from 0 to 64.
+pub type BitCount = words.BitCount
 
 // The position of a bit, where 0 is the lowest.
 pub type Bit = words.Bit

@@ -9,7 +9,7 @@ pub proof fn output_splits(r: Reduction, columns: Matrix, width: Width, done: Bi
   claim fits(image(r.undo, word), done)
   claim image(r.choice, image(r.undo, word)) == 0
 
-  reached = composed(columns, r.undo)
+  reached = matrix.composed(columns, r.undo)
   matrix.image_by_product(reached, columns, r.undo, word, 64)
   adds_to_identity(reached, r.missed, width, word)
   matrix.image_fits(r.undo, word, done)
@@ -23,8 +23,8 @@ pub proof fn input_splits(r: Reduction, columns: Matrix, width: Width, word: u64
   claim image(r.missed, image(columns, word)) == 0
   claim fits(image(r.choice, word), r.nullity)
 
-  recovered = composed(r.undo, columns)
-  lost = composed(r.kernel, r.choice)
+  recovered = matrix.composed(r.undo, columns)
+  lost = matrix.composed(r.kernel, r.choice)
   matrix.image_by_product(recovered, r.undo, columns, word, 64)
   matrix.image_by_product(lost, r.kernel, r.choice, word, 64)
   adds_to_identity(recovered, lost, width, word)
@@ -32,12 +32,12 @@ pub proof fn input_splits(r: Reduction, columns: Matrix, width: Width, word: u64
   matrix.image_fits(r.choice, word, r.nullity)
 }
 
-spec fn composed(second: Matrix, first: Matrix) -> Matrix {
-  claim every i in 0..64 { result[i] == image(second, first[i]) }
+pub proof fn kernel_gives_zero(r: Reduction, columns: Matrix, width: Width, choice: u64) {
+  require r.covers(columns, width, width)
+  claim fits(image(r.kernel, choice), width) and image(columns, image(r.kernel, choice)) == 0
 
-  var columns = first
-  for i in 0..64 { columns[i] = image(second, first[i]) }
-  columns
+  matrix.image_fits(r.kernel, choice, width)
+  cancels_word(columns, r.kernel, 64, choice)
 }
 
 proof fn adds_to_identity(a: Matrix, b: Matrix, width: BitCount, word: u64) {
@@ -53,7 +53,7 @@ proof fn cancels_word(second: Matrix, first: Matrix, width: BitCount, word: u64)
   require cancels(second, first, width), fits(word, width)
   claim image(second, image(first, word)) == 0
 
-  product = composed(second, first)
+  product = matrix.composed(second, first)
   matrix.image_by_product(product, second, first, word, 64)
   matrix.images_agree(product, matrix.zero, width, word, 64)
   matrix.image_by_zero(matrix.zero, word)

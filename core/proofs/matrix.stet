@@ -65,6 +65,15 @@ pub proof fn image_of_xor(matrix: Matrix, a: u64, b: u64, n: Int) {
   }
 }
 
+// The product, for proofs.
+pub spec fn composed(second: Matrix, first: Matrix) -> Matrix {
+  claim every i in 0..64 { result[i] == image(second, first[i]) }
+
+  var columns = first
+  for i in 0..64 { columns[i] = image(second, first[i]) }
+  columns
+}
+
 pub proof fn image_by_product(product: Matrix, second: Matrix, first: Matrix, word: u64, n: Int) {
   require 0 <= n <= 64, every i in 0..64 { product[i] == image(second, first[i]) }
   claim partial_image(product, word, n) == image(second, partial_image(first, word, n))

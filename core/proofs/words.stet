@@ -52,3 +52,12 @@ pub proof fn if_set_picks(word: u64, bit: Bit, value: u64) {
 }
 
 pub proof fn only_zero_has_no_width(word: u64) { claim fits(word, 0) == (word == 0) }
+
+pub proof fn fits_below(word: u64, width: BitCount) {
+  claim fits(word, width) == (word < 1 << width)
+}
+
+pub proof fn xor_zero(zero: u64, word: u64) {
+  require zero == 0
+  claim zero ^ word == word and word ^ zero == word
+}

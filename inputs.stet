@@ -1,0 +1,110 @@
+// All the inputs that give one output.
+part of bitlinear
+
+// A set of 2^dimension words: `first`, plus the exclusive-or of any of the words in `basis()`. It
+// isn't a list, since it may hold all 2^64 words.
+pub type Inputs {
+  pub readonly first: u64,
+  pub readonly dimension: BitCount,
+  // These turn an index into a word's difference from `first`, and a word back into its index.
+  offsets: Matrix,
+  indexes: Matrix,
+}
+  claim image(@indexes, @first) == 0
+  claim every i in 0..64 { fits(@indexes[i], @dimension) }
+  claim every i in 0..@dimension { image(@indexes, @offsets[i]) == unit(i) }
+
+// Returns the words that the map turns into this output, or none if there are none.
+pub fn LinearMap.inputs_for(self, output: u64) -> Inputs? {
+  require fits(output, @width)
+  claim every word: u64 {
+    (result is some(inputs) and inputs.holds(word))
+      == (fits(word, @width) and @output(word) == output)
+  }
+
+  reduction = elimination.reduce(@matrix, @width)
+  target = output ^ @constant
+  proof words.xor_fits(output, @constant, @width)
+  if matrix.times(reduction.missed, target) != 0 {
+    proof has_no_inputs(self, reduction, output)
+    return none
+  }
+
+  proof elimination.output_splits(reduction, @matrix, @width, @width, target)
+  inputs = Inputs {
+    first: matrix.times(reduction.undo, target),
+    dimension: reduction.nullity,
+    offsets: reduction.kernel,
+    indexes: reduction.choice,
+  }
+
+  prove every word: u64 {
+    inputs.holds(word) == (fits(word, @width) and @output(word) == output)
+  } by {
+    holds_the_inputs(inputs, self, reduction, output, word)
+  }
+
+  inputs
+}
+
+// How many words there are.
+pub fn Inputs.count(self) -> i128 {
+  claim result == 1 << @dimension
+
+  i128(1) << @dimension
+}
+
+// The words whose exclusive-ors are the differences between the inputs.
+pub fn Inputs.basis(self) -> List<u64> { copy @offsets[..@dimension] }
+
+// Counts from 0 through the words, from the smallest up. Returns none past the last.
+pub fn Inputs.get(self, index: u64) -> u64? {
+  claim (result is not none) == (index < 1 << @dimension) by { words.fits_below(index, @dimension) }
+  claim if result is some(word) { @holds(word) and @index(word) == index } by {
+    if fits(index, @dimension) { index_of_item(self, index) }
+  }
+
+  claim if result is some(word) { word == @item(index) }
+
+  if not fits(index, @dimension) { return none }
+  @first ^ matrix.times(@offsets, index)
+}
+
+// Returns the index at which `get` has the word, or none if it isn't one of these.
+pub fn Inputs.index_of(self, word: u64) -> u64? {
+  claim (result is not none) == @holds(word)
+  claim if result is some(index) { @get(index) == word }
+
+  index = matrix.times(@indexes, word)
+  proof matrix.image_fits(@indexes, word, @dimension)
+  proof words.fits_below(index, @dimension)
+  if @get(index) == word { index } else { none }
+}
+
+pub fn Inputs.has(self, word: u64) -> Bool {
+  claim result == @holds(word)
+
+  @index_of(word) is not none
+}
+
+// Goes through the words for a `for` loop, from the smallest up.
+pub fn Inputs.iter(self) -> InputsIterator { InputsIterator { inputs: self, index: 0 } }
+
+// The index is none once it has passed the largest u64.
+pub type InputsIterator { inputs: Inputs, index: u64? }
+
+pub InputsIterator is Iterator {
+  fn next(edit self) -> u64? {
+    index = try @index
+    word = try @inputs.get(index)
+    @index = index.checked_add(1)
+    word
+  }
+}
+
+// What `has` returns.
+pub spec fn Inputs.holds(self, word: u64) -> Bool { @item(@index(word)) == word }
+
+spec fn Inputs.item(self, index: u64) -> u64 { @first ^ image(@offsets, index) }
+
+spec fn Inputs.index(self, word: u64) -> u64 { image(@indexes, word) }
