@@ -4,6 +4,7 @@
 pub module
 
 import big
+import masks
 import ./core/elimination { Reduction }
 import ./core/lookup
 import ./core/matrix { Matrix, image, is_within }
@@ -30,6 +31,19 @@ pub type LinearMap { pub readonly width: Width, matrix: Matrix, pub readonly con
   claim is_within(@matrix, @width) and fits(@constant, @width)
 
 LinearMap is Equal
+
+// A line for each output bit, with a column for each input bit and then the constant. The highest
+// bits come first, as they do in a binary number.
+LinearMap is Shown {
+  fn text(self) -> Text {
+    var lines = List<Text>()
+    for bit in reverse 0..@width {
+      lines.push("{@depends_on(bit).to_radix(2, @width)} + {(@constant >> bit) & 1}")
+    }
+
+    lines.join("\n")
+  }
+}
 
 // The map that leaves every word as it is.
 pub fn identity(width: Width) -> LinearMap {
@@ -73,6 +87,23 @@ pub fn LinearMap.apply(self, word: u64) -> u64 {
 
 // What `apply` returns. The package's claims are written in terms of this.
 pub spec fn LinearMap.output(self, word: u64) -> u64 { image(@matrix, word) ^ @constant }
+
+// A mask of the input bits that an output bit depends on. That bit is the exclusive-or of these
+// and of its bit of the constant.
+pub fn LinearMap.depends_on(self, output_bit: Bit) -> u64 {
+  require output_bit < @width
+  claim every input_bit in 0..64 {
+    every word: u64 {
+      has_bit(result, input_bit)
+        == (has_bit(@output(word ^ unit(input_bit)), output_bit)
+          != has_bit(@output(word), output_bit))
+    }
+  } by {
+    flipping_adds_a_column(self, input_bit, output_bit)
+  }
+
+  masks.bitmask_x64(input_bit => (@matrix[input_bit] >> output_bit) & 1 == 1)
+}
 
 // The map whose output is the exclusive-or of the two maps' outputs.
 pub fn LinearMap.add(self, other: LinearMap) -> LinearMap {

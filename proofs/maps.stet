@@ -63,3 +63,17 @@ proof fn is_inverse(inverse: LinearMap, map: LinearMap, r: Reduction) {
     words.cancel(word, map.constant)
   }
 }
+
+proof fn flipping_adds_a_column(map: LinearMap, input_bit: Bit, output_bit: Bit) {
+  spec column = map.matrix[input_bit]
+  claim every word: u64 {
+    has_bit(map.output(word ^ unit(input_bit)), output_bit)
+      == (has_bit(map.output(word), output_bit) != has_bit(column, output_bit))
+  } by {
+    matrix.image_of_xor(map.matrix, word, unit(input_bit), 64)
+    matrix.image_of_unit(map.matrix, input_bit, 64)
+    words.bit_of_xor(image(map.matrix, word), column, output_bit)
+    words.bit_of_xor(image(map.matrix, word), map.constant, output_bit)
+    words.bit_of_xor(image(map.matrix, word ^ unit(input_bit)), map.constant, output_bit)
+  }
+}

@@ -61,3 +61,7 @@ pub proof fn xor_zero(zero: u64, word: u64) {
   require zero == 0
   claim zero ^ word == word and word ^ zero == word
 }
+
+pub proof fn bit_of_xor(a: u64, b: u64, bit: Bit) {
+  claim has_bit(a ^ b, bit) == (has_bit(a, bit) != has_bit(b, bit))
+}
