@@ -8,10 +8,12 @@ import masks
 import ./core/elimination { Reduction }
 import ./core/lookup
 import ./core/matrix { Matrix, image, is_within }
-import ./core/terms { Term }
+import ./core/operations
+import ./core/terms
 import ./core/words { every_bit, fits, ones, unit }
 
-part steps, powers, inverses, inputs, proofs/maps, proofs/inputs
+part steps, powers, inverses, inputs, programs
+part proofs/maps, proofs/inputs, proofs/programs
 
 // The number of bits in a word, from 1 to 64. A word is kept in the low bits of a u64.
 pub type Width = words.Width

@@ -65,3 +65,33 @@ pub proof fn xor_zero(zero: u64, word: u64) {
 pub proof fn bit_of_xor(a: u64, b: u64, bit: Bit) {
   claim has_bit(a ^ b, bit) == (has_bit(a, bit) != has_bit(b, bit))
 }
+
+pub proof fn bit_of_and(a: u64, b: u64, bit: Bit) {
+  claim has_bit(a & b, bit) == (has_bit(a, bit) and has_bit(b, bit))
+}
+
+pub proof fn bit_of_low_part(word: u64, width: BitCount, bit: Bit) {
+  claim if word & ones(width) == 0 and bit < width { not has_bit(word, bit) } by bits
+  claim if fits(word, width) and bit >= width { not has_bit(word, bit) } by bits
+}
+
+pub proof fn masking_keeps(word: u64, width: BitCount) {
+  claim fits(word, width) == (word & ones(width) == word) by bits
+}
+
+// Words are equal if their bits are, by induction on the n lowest.
+pub proof fn same_low_bits(low: u64, word: u64, width: BitCount, n: BitCount) {
+  require every bit in 0..64 { has_bit(low, bit) == (bit < width and has_bit(word, bit)) }
+  claim low & ones(n) == (word & ones(width)) & ones(n)
+
+  if n > 0 {
+    same_low_bits(low, word, width, n - 1)
+    bit_of_and(word, ones(width), n - 1)
+    same_next_bit(low, word & ones(width), n - 1)
+  }
+}
+
+proof fn same_next_bit(a: u64, b: u64, bit: Bit) {
+  require a & ones(bit) == b & ones(bit), has_bit(a, bit) == has_bit(b, bit)
+  claim a & ones(bit + 1) == b & ones(bit + 1) by bits
+}
