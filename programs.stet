@@ -13,6 +13,13 @@ pub type Shift = terms.Shift
 // Operations to do in order, on a word of this width.
 pub data Program { width: Width, operations: List<Operation> }
 
+// C statements that change a variable x, whose type is the narrowest unsigned one for the width.
+Program is Shown {
+  fn text(self) -> Text {
+    @operations.map(operation => c_code.statement(operation, @width)).join("\n")
+  }
+}
+
 // Operations that reproduce the map.
 pub fn LinearMap.to_program(self) -> Program {
   claim result.reproduces(self)
@@ -36,6 +43,17 @@ pub fn Program.run(self, word: u64) -> u64 {
   }
 
   value
+}
+
+// How many shifts, rotations, masks and exclusive-ors the program's text has.
+pub fn Program.instruction_count(self) -> Int { c_code.instruction_count(@operations, @width) }
+
+// A C function with this name, which needs <stdint.h>. Its argument has to fit the width.
+pub fn Program.to_c(self, name: Str) -> Text {
+  word_type = "uint{c_code.type_width(@width)}_t"
+  var code = "{word_type} {name}({word_type} x) \{\n"
+  for line in "{self}".lines() { code.add("  {line}\n") }
+  code + "  return x;\n}"
 }
 
 // What `run` returns.

@@ -1,0 +1,83 @@
+// Operations as C, on a variable x of the narrowest unsigned type that holds the word.
+import ./operations { Operation }
+import ./terms { Term }
+import ./words { Width, every_bit, ones }
+
+// An operation with more operands than this is printed with one on each line.
+const operands_on_a_line = 3
+
+pub fn type_width(width: Width) -> Width {
+  if width <= 8 { 8 } else if width <= 16 { 16 } else if width <= 32 { 32 } else { 64 }
+}
+
+// The shifts, rotations, masks and exclusive-ors in the operations' statements.
+pub fn instruction_count(list: [Operation], width: Width) -> Int {
+  var count = 0
+  for operation in list {
+    var operands = Int(operation.constant & ones(width) != 0)
+    for term in operation.terms {
+      if live_bits(term, width) == 0 { continue }
+      operands += 1
+      count += Int(moves(term, width)) + Int(needs_mask(term, width))
+    }
+
+    count += max(operands - 1, 0)
+  }
+
+  count
+}
+
+pub fn statement(operation: Operation, width: Width) -> Text {
+  // A term that's always 0 is left out, since C doesn't define a shift by the whole width.
+  live = operation.terms.filter(term => live_bits(term, width) != 0)
+  var operands = live.map(term => expression(term, width))
+  constant = operation.constant & ones(width)
+  if constant != 0 or operands.is_empty() { operands.push(literal(constant, width)) }
+
+  var assign = "="
+  if operands.size > 1 and operands.find("x") is some(at) {
+    _ = operands.remove(at)
+    assign = "^="
+  }
+
+  if operands.size == 1 { return "x {assign} {operands[0]};" }
+  separator = if operands.size > operands_on_a_line { "\n  ^ " } else { " ^ " }
+  "x {assign} {operands.map(operand => grouped(operand)).join(separator)};"
+}
+
+fn expression(term: Term, width: Width) -> Text {
+  shifted = if not moves(term, width) {
+    "x"
+  } else {
+    match term.shift {
+      :left(distance) => "x << {distance}"
+      :right(distance) => "x >> {distance}"
+      :rotate_left(distance) => "(x << {distance % width}) | (x >> {width - distance % width})"
+    }
+  }
+
+  if not needs_mask(term, width) { return shifted }
+  "{grouped(shifted)} & {literal(live_bits(term, width), width)}"
+}
+
+fn grouped(operand: Str) -> Text {
+  if operand.has(' ') { "({operand})" } else { operand }
+}
+
+fn literal(word: u64, width: Width) -> Text { "0x{word.hex(width.ceil_div(4))}" }
+
+// The bits that the term can set.
+fn live_bits(term: Term, width: Width) -> u64 { term.value(ones(width), width) }
+
+fn moves(term: Term, width: Width) -> Bool {
+  match term.shift {
+    :left(distance) | :right(distance) => distance != 0
+    :rotate_left(distance) => distance % width != 0
+  }
+}
+
+// A word that's narrower than its type also needs a mask to drop the bits that pass its top.
+fn needs_mask(term: Term, width: Width) -> Bool {
+  can_spill = width < type_width(width) and moves(term, width) and term.shift is not :right(_)
+  can_spill or live_bits(term, width) != live_bits(Term { ..term, mask: every_bit }, width)
+}

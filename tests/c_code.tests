@@ -1,0 +1,34 @@
+// What the text looks like. test/compile_c.stet has a C compiler confirm what it means.
+import bitlinear { LinearMap, Operation, Program, Term, identity }
+
+fn printed(map: LinearMap) -> (Text, Int) {
+  program = map.to_program()
+  ("{program}", program.instruction_count())
+}
+
+test printed {
+  identity(32).xor_shift_left(13)             => ("x ^= x << 13;", 2)
+  identity(32).xor_shift_left(7, 0x9d2c5680)  => ("x ^= (x << 7) & 0x9d2c5680;", 3)
+  identity(16).rotate_right(3)                => ("x = (x << 13) | (x >> 3);", 1)
+  identity(16).mask(0xff).xor_constant(0x100) => ("x = (x & 0x00ff) ^ 0x0100;", 2)
+  identity(8).xor_constant(1)                 => ("x ^= 0x01;", 1)
+  identity(8).mask(0)                         => ("x = 0x00;", 0)
+  identity(12).shift_left(4)                  => ("x = (x << 4) & 0xff0;", 2)
+  identity(12).shift_right(4)                 => ("x = x >> 4;", 1)
+}
+
+test "a long operation has an operand on each line, and drops a term that's always 0" {
+  distances: List<bitlinear.Distance> = [1, 2, 3, 40]
+  terms = distances.map(distance => Term { shift: :right(distance), mask: 0xff })
+  program = Program { width: 8, operations: [Operation { terms, constant: 1 }] }
+  expect program.to_c("f") == """
+    uint8_t f(uint8_t x) \{
+      x = (x >> 1)
+        ^ (x >> 2)
+        ^ (x >> 3)
+        ^ 0x01;
+      return x;
+    }
+    """
+  expect program.instruction_count() == 6
+}
