@@ -6,3 +6,21 @@ test "going through all 2^64 inputs ends after the largest" {
   last = u64.max_value()
   expect InputsIterator { inputs, index: last - 1 }.list() == [last - 1, last]
 }
+
+// `to_program` would drop a wrong proposal without a word, and only be the longer for it.
+test "every chain of xorshifts that's proposed is right" (
+  width: Width,
+  steps: [(Bool, u8, u64); 3],
+) {
+  var map = identity(width)
+  for (is_left, number, mask) in steps {
+    distance = 1 + Int(number) % max(width - 1, 1)
+    map = if is_left { map.xor_shift_left(distance, mask) } else { map.xor_shift_right(distance) }
+  }
+
+  for target in [map, map.inverse()] {
+    for proposal in factored(target) {
+      expect Program { width, operations: proposal }.to_map() == target
+    }
+  }
+}

@@ -20,14 +20,77 @@ Program is Shown {
   }
 }
 
-// Operations that reproduce the map.
+// Operations that reproduce the map. They're the fewest that a short search finds, which may not be
+// the fewest there are. Equal maps give the same program, however they were built.
 pub fn LinearMap.to_program(self) -> Program {
+  claim result.reproduces(self)
+
+  var best = @single_operation()
+  for proposal in factored(@xor_constant(@constant)) {
+    invariant best.reproduces(self)
+
+    program = Program { width: @width, operations: with_constant(proposal, @constant, @width) }
+    if program.size() < best.size() and program.to_map() == self { best = program }
+  }
+
+  best
+}
+
+// The program that every map has, with at most a term for each bit of the width.
+fn LinearMap.single_operation(self) -> Program {
   claim result.reproduces(self)
 
   operation = Operation { ..operations.by_diagonals(@matrix, @width), constant: @constant }
   program = Program { width: @width, operations: [operation] }
   proof one_operation_reproduces(program, self)
   program
+}
+
+fn with_constant(list: [Operation], constant: u64, width: Width) -> List<Operation> {
+  if constant == 0 { return list }
+  last = list.last() else Operation { terms: [terms.whole_word(width)] }
+  list[..max(list.size - 1, 0)] + [Operation { ..last, constant }]
+}
+
+// Programs are ranked by their instructions, and then by their statements.
+fn Program.size(self) -> (Int, Int) { (@instruction_count(), @operations.size) }
+
+// The map that the operations come to.
+pub fn Program.to_map(self) -> LinearMap {
+  claim @reproduces(result)
+
+  var map = identity(@width)
+  for at, operation in @operations {
+    invariant map.width == @width
+    invariant every word: u64 {
+      if fits(word, @width) {
+        map.output(word) == operations.after_all(@operations[..at], word, @width)
+      }
+    }
+
+    map = map.then_operation(operation)
+  }
+
+  map
+}
+
+fn LinearMap.then_operation(self, operation: Operation) -> LinearMap {
+  claim result.width == @width
+  claim every word: u64 {
+    result.output(word) == operation.output(@output(word), @width)
+  }
+
+  var total = @mask(0)
+  for at, term in operation.terms {
+    invariant total.width == @width
+    invariant every word: u64 {
+      total.output(word) == operations.sum_of(operation.terms[..at], @output(word), @width)
+    }
+
+    total = total.add(@then_term(term))
+  }
+
+  total.xor_constant(operation.constant & ones(@width))
 }
 
 // Does the operations to a word.

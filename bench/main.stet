@@ -22,6 +22,7 @@ fn main() {
     bench.time("then", maps, map => map.then(dense))
     bench.time("inverse", maps, map => map.inverse() catch _ { map })
     bench.time("power, 2^64 - 1", maps, map => map.power(u64.max_value()))
+    bench.time("to_program", maps, map => map.to_program())
   })
 
   Console.print(report.text())

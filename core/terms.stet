@@ -13,6 +13,9 @@ pub type Shift = left(Distance) | right(Distance) | rotate_left(Distance)
 // The word is shifted first, and then only the mask's bits are kept.
 pub data Term { shift: Shift, mask: u64 }
 
+// The term that's just the word itself.
+pub fn whole_word(width: Width) -> Term { Term { shift: :left(0), mask: ones(width) } }
+
 pub fn Term.value(self, word: u64, width: Width) -> u64 {
   @shift.move(word, width) & (@mask & ones(width))
 }

@@ -1,5 +1,5 @@
 import bitlinear { Operation, Program, Term, Width, identity }
-import ./chains { Step, chain, walk }
+import ./chains { Step, chain, walk, xorshift32, xorshift64 }
 import ./samples { Sample, cut }
 
 // An operation is linear, so it's right on every word if it's right on 0 and on each single bit.
@@ -33,4 +33,48 @@ test "each kind of term is emitted where it's needed" {
     Term { shift: :right(2), mask: 0x0f },
   ]
   expect map.to_program() == Program { width: 8, operations: [Operation { terms, constant: 9 }] }
+}
+
+test "a program turns back into its map" (sample: Sample) {
+  expect sample.map().to_program().to_map() == sample.map()
+}
+
+test "the identity needs no operations" {
+  expect identity(each(1, 64)).to_program().operations == []
+}
+
+test "a generator's three xorshifts are found from its matrix" {
+  expect "{xorshift32().to_program()}" == "x ^= x << 13;\nx ^= x >> 17;\nx ^= x << 5;"
+  expect "{xorshift64().to_program()}" == "x ^= x << 13;\nx ^= x >> 7;\nx ^= x << 17;"
+}
+
+test "a Gray code is decoded by doubling shifts" {
+  program = identity(16).xor_shift_right(1).inverse().to_program()
+  expect "{program}" == "x ^= x >> 1;\nx ^= x >> 2;\nx ^= x >> 4;\nx ^= x >> 8;"
+}
+
+test "the Mersenne Twister's tempering is found, and undone in a few lines" {
+  temper = identity(32)
+    .xor_shift_right(11)
+    .xor_shift_left(7, 0x9d2c5680)
+    .xor_shift_left(15, 0xefc60000)
+    .xor_shift_right(18)
+  expect "{temper.to_program()}" == """
+    x ^= x >> 11;
+    x ^= (x << 7) & 0x9d2c5680;
+    x ^= (x << 15) & 0xefc60000;
+    x ^= x >> 18;
+    """
+
+  // Undoing each step by doubling shifts takes 2 + 3 + 9 + 4 instructions.
+  expect temper.inverse().to_program().instruction_count() == 18
+}
+
+test "a rotation and a constant cost one instruction each in a chain of xorshifts" {
+  map = identity(32).xor_shift_left(3).xor_constant(5).rotate_left(7).xor_shift_right(9)
+  expect map.to_program().instruction_count() == 6
+}
+
+test "a program is never longer than a rotation, a mask and an xor for each bit" (sample: Sample) {
+  expect sample.map().to_program().instruction_count() <= 3 * sample.width
 }
