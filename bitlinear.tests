@@ -24,3 +24,23 @@ test "every chain of xorshifts that's proposed is right" (
     }
   }
 }
+
+test "every route that's proposed is right" (width: Width, kept: u64, flips: u8) {
+  var packed = List<u64>(), count = 0
+  for bit in 0..width {
+    is_kept = kept & unit(bit) != 0
+    packed.push(if is_kept { unit(count) } else { 0 })
+    count += Int(is_kept)
+  }
+
+  swapped = List.filled_by(width, bit => unit((bit ^ Int(flips)) % width))
+  for map in [
+    from_columns(packed),
+    from_columns(swapped),
+    from_columns(packed).then(from_columns(swapped)),
+  ] {
+    for proposal in routed(map) {
+      expect Program { width, operations: proposal }.to_map() == map
+    }
+  }
+}

@@ -25,8 +25,9 @@ Program is Shown {
 pub fn LinearMap.to_program(self) -> Program {
   claim result.reproduces(self)
 
+  linear_part = @xor_constant(@constant)
   var best = @single_operation()
-  for proposal in factored(@xor_constant(@constant)) {
+  for proposal in factored(linear_part) + routed(linear_part) {
     invariant best.reproduces(self)
 
     program = Program { width: @width, operations: with_constant(proposal, @constant, @width) }

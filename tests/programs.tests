@@ -78,3 +78,33 @@ test "a rotation and a constant cost one instruction each in a chain of xorshift
 test "a program is never longer than a rotation, a mask and an xor for each bit" (sample: Sample) {
   expect sample.map().to_program().instruction_count() <= 3 * sample.width
 }
+
+fn moving_bits(width: Width, destination: fn(Int) -> Int?) -> bitlinear.LinearMap {
+  bitlinear.from_columns(List.filled_by(width, bit => if destination(bit) is some(to) {
+    u64(1) << to
+  } else {
+    0
+  }))
+}
+
+test "16 bits are reversed in four stages" {
+  expect "{moving_bits(16, bit => 15 - bit).to_program()}" == """
+    x = ((x << 1) & 0xaaaa) ^ ((x >> 1) & 0x5555);
+    x = ((x << 2) & 0xcccc) ^ ((x >> 2) & 0x3333);
+    x = ((x << 4) & 0xf0f0) ^ ((x >> 4) & 0x0f0f);
+    x = (x << 8) | (x >> 8);
+    """
+}
+
+test "the usual rearrangements of 64 bits take a few instructions for each power of two" {
+  reversal = moving_bits(64, bit => 63 - bit)
+  byte_swap = moving_bits(64, bit => bit ^ 56)
+  spread = moving_bits(64, bit => if bit < 32 { 2 * bit } else { none })
+  pack_thirds = moving_bits(64, bit => if bit % 3 == 0 { bit / 3 } else { none })
+  interleave = moving_bits(64, bit => if bit < 32 { 2 * bit } else { 2 * (bit - 32) + 1 })
+  maps = [reversal, byte_swap, spread, pack_thirds, interleave, interleave.inverse()]
+
+  // A stage takes 5 to swap, 1 to swap halves, 4 to move bits one way and 7 to move them both ways.
+  counts = maps.map(map => map.to_program().instruction_count())
+  expect counts == [5 * 5 + 1, 2 * 5 + 1, 5 * 4, 5 * 4, 5 * 7, 5 * 7]
+}
