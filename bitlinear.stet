@@ -142,3 +142,17 @@ pub fn LinearMap.then(self, next: LinearMap) -> LinearMap {
   proof matrix.product_is_within(product, next.matrix, @matrix, @width)
   LinearMap { width: @width, matrix: product, constant: next.apply(@constant) }
 }
+
+// Maps of one width are `==` exactly when they agree on every word.
+pub proof fn equality_is_agreement(a: LinearMap, b: LinearMap) {
+  require a.width == b.width
+  claim (a == b) == every word: u64 {
+    if fits(word, a.width) { a.output(word) == b.output(word) }
+  }
+
+  if every word: u64 {
+    if fits(word, a.width) { a.output(word) == b.output(word) }
+  } {
+    agreeing_maps_are_equal(a, b)
+  }
+}

@@ -17,6 +17,8 @@ pub type Inputs {
 // Returns the words that the map turns into this output, or none if there are none.
 pub fn LinearMap.inputs_for(self, output: u64) -> Inputs? {
   require fits(output, @width)
+  claim never panics
+  claim terminates
   claim every word: u64 {
     (result is some(inputs) and inputs.holds(word))
       == (fits(word, @width) and @output(word) == output)

@@ -12,6 +12,8 @@ Collision is Shown {
 
 // The map that undoes this one.
 pub fn LinearMap.inverse(self) -> LinearMap fails Collision {
+  claim never panics
+  claim terminates
   claim if succeeds { result.undoes(self) and @undoes(result) }
   claim if fails Collision { first, second } {
     first != second

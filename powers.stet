@@ -10,6 +10,8 @@ pub fn LinearMap.power(self, exponent: u64) -> LinearMap {
 
 // The same, for an exponent of any size. It composes at most twice for each bit of the exponent.
 pub fn LinearMap.big_power(self, exponent: big.Nat) -> LinearMap {
+  claim never panics
+  claim terminates
   claim result.is_power(self, exponent.value())
 
   var map = identity(@width)

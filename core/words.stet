@@ -22,12 +22,22 @@ pub fn ones(width: BitCount) -> u64 {
 }
 
 // Whether a number has no bits beyond the width.
-pub fn fits(word: u64, width: BitCount) -> Bool { word & ~ones(width) == 0 }
+pub fn fits(word: u64, width: BitCount) -> Bool {
+  claim result == (word < 1 << width)
+
+  word & ~ones(width) == 0
+}
 
 // The word that has only this bit.
-pub fn unit(bit: Bit) -> u64 { u64(1) << bit }
+pub fn unit(bit: Bit) -> u64 {
+  claim every other in 0..64 { has_bit(result, other) == (other == bit) }
+
+  u64(1) << bit
+}
 
 // Returns the value if the word has this bit, and otherwise 0.
 pub inline fn if_set(word: u64, bit: Bit, value: u64) -> u64 {
+  claim result == if has_bit(word, bit) { value } else { 0 }
+
   if (word >> bit) & 1 == 1 { value } else { 0 }
 }

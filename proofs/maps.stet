@@ -77,3 +77,25 @@ proof fn flipping_adds_a_column(map: LinearMap, input_bit: Bit, output_bit: Bit)
     words.bit_of_xor(image(map.matrix, word ^ unit(input_bit)), map.constant, output_bit)
   }
 }
+
+proof fn agreeing_maps_are_equal(a: LinearMap, b: LinearMap) {
+  require a.width == b.width
+  require every word: u64 {
+    if fits(word, a.width) { a.output(word) == b.output(word) }
+  }
+
+  claim a == b
+
+  matrix.image_of_zero(a.matrix, 64)
+  matrix.image_of_zero(b.matrix, 64)
+  prove a.output(0) == b.output(0)
+  prove a.constant == b.constant
+  prove every i in 0..a.width { a.matrix[i] == b.matrix[i] } by {
+    words.unit_fits(i, a.width)
+    prove a.output(unit(i)) == b.output(unit(i))
+    matrix.image_of_unit(a.matrix, i, 64)
+    matrix.image_of_unit(b.matrix, i, 64)
+    words.cancel(a.matrix[i], a.constant)
+    words.cancel(b.matrix[i], a.constant)
+  }
+}
