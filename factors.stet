@@ -6,9 +6,11 @@ part of bitlinear
 const beam_size = 4
 const max_xorshifts = 8
 
-// A map that does the xorshifts of `before`, then `middle`, and then those of `after`. Each is the
-// term that it adds to the word.
-type Factoring { before: List<Term>, middle: LinearMap, after: List<Term> }
+// The mask has only bits that the shift can set.
+type Xorshift { is_left: Bool, distance: Distance, mask: u64 } where distance > 0
+
+// A map that does the xorshifts of `before`, then `middle`, and then those of `after`.
+type Factoring { before: List<Xorshift>, middle: LinearMap, after: List<Xorshift> }
 
 // Proposes operations for a map that has no constant.
 fn factored(map: LinearMap) -> List<List<Operation>> {
@@ -36,16 +38,16 @@ fn factorings(map: LinearMap) -> List<Factoring> {
 // Offers the beam each way to take one more xorshift out of the middle.
 fn Factoring.peel(self, edit beam: List<Factoring>) {
   limit = clutter(@middle)
-  for term in likely_xorshifts(@middle) {
-    undo = xorshift_map(undoing(term, @middle.width), @middle.width)
+  for xorshift in likely_xorshifts(@middle) {
+    undo = xorshift_map(xorshift.undoing(@middle.width), @middle.width)
     without_first = undo.then(@middle)
     if clutter(without_first) < limit {
-      offer(edit beam, Factoring { ..self, before: @before + [term], middle: without_first })
+      offer(edit beam, Factoring { ..self, before: @before + [xorshift], middle: without_first })
     }
 
     without_last = @middle.then(undo)
     if clutter(without_last) < limit {
-      offer(edit beam, Factoring { ..self, middle: without_last, after: [term] + @after })
+      offer(edit beam, Factoring { ..self, middle: without_last, after: [xorshift] + @after })
     }
   }
 }
@@ -72,60 +74,64 @@ fn clutter(map: LinearMap) -> (Int, Int) {
 }
 
 // Every plain xorshift, and each that's masked as the matrix's own diagonal is.
-fn likely_xorshifts(map: LinearMap) -> List<Term> {
-  var likely = List<Term>()
+fn likely_xorshifts(map: LinearMap) -> List<Xorshift> {
+  var likely = List<Xorshift>()
   for distance in 1..map.width {
     diagonal = operations.diagonal(map.matrix, distance, map.width)
-    left = Term { shift: :left(distance), mask: ones(map.width) & ~ones(distance) }
-    right = Term { shift: :right(map.width - distance), mask: ones(distance) }
+    left = Xorshift { is_left: true, distance, mask: ones(map.width) & ~ones(distance) }
+    right = Xorshift { is_left: false, distance: map.width - distance, mask: ones(distance) }
     for plain in [left, right] {
       likely.push(plain)
       mask = diagonal & plain.mask
-      if mask != 0 and mask != plain.mask { likely.push(Term { ..plain, mask }) }
+      if mask != 0 and mask != plain.mask { likely.push(Xorshift { ..plain, mask }) }
     }
   }
 
   likely
 }
 
-// The xorshifts that undo one. If N is its term, then (1 + N)(1 + N)(1 + N^2)(1 + N^4)… is 1, once
-// a power of N has shifted every bit out.
-fn undoing(xorshift: Term, width: Width) -> List<Term> {
-  var powers = List<Term>(), term = xorshift
-  loop {
-    powers.push(term)
-    mask = term.value(term.mask, width)
-    if mask == 0 { return powers }
-    shift: Shift = match term.shift {
-      :left(distance) => :left(2 * distance)
-      :right(distance) => :right(2 * distance)
-      :rotate_left(_) => panic("a xorshift never rotates")
-    }
+// What the xorshift adds to the word.
+fn Xorshift.term(self) -> Term {
+  Term { shift: if @is_left { :left(@distance) } else { :right(@distance) }, mask: @mask }
+}
 
-    term = Term { shift, mask }
+fn Xorshift.operation(self, width: Width) -> Operation {
+  Operation { terms: [terms.whole_word(width), @term()] }
+}
+
+// The xorshifts that undo this one. If N is its term, then (1 + N)(1 + N)(1 + N^2)(1 + N^4)… is 1,
+// once a power of N has shifted every bit out.
+fn Xorshift.undoing(self, width: Width) -> List<Xorshift> {
+  var powers = List<Xorshift>(), power = self
+  loop {
+    decreases 64 - power.distance
+
+    powers.push(power)
+    mask = power.term().value(power.mask, width)
+    if mask == 0 { return powers }
+    power = Xorshift { ..power, distance: 2 * power.distance, mask }
   }
 }
 
-fn xorshift_map(xorshifts: [Term], width: Width) -> LinearMap {
+fn xorshift_map(xorshifts: [Xorshift], width: Width) -> LinearMap {
   var map = identity(width)
-  for term in xorshifts { map = map.add(map.then_term(term)) }
+  for xorshift in xorshifts { map = map.add(map.then_term(xorshift.term())) }
   map
 }
 
 fn Factoring.inverse(self) -> Factoring {
   Factoring {
-    before: @after.reversed().flat_map(term => undoing(term, @middle.width)),
+    before: @after.reversed().flat_map(xorshift => xorshift.undoing(@middle.width)),
     middle: @middle.inverse() catch _ { panic("a factor of an invertible map is invertible") },
-    after: @before.reversed().flat_map(term => undoing(term, @middle.width)),
+    after: @before.reversed().flat_map(xorshift => xorshift.undoing(@middle.width)),
   }
 }
 
 fn Factoring.operations(self) -> List<Operation> {
-  word = terms.whole_word(@middle.width)
-  var list = @before.map(term => Operation { terms: [word, term] })
+  var list = @before.map(xorshift => xorshift.operation(@middle.width))
   if @middle != identity(@middle.width) {
     list.push(operations.by_diagonals(@middle.matrix, @middle.width))
   }
 
-  list + @after.map(term => Operation { terms: [word, term] })
+  list + @after.map(xorshift => xorshift.operation(@middle.width))
 }
