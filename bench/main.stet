@@ -1,4 +1,5 @@
 // Times each call on dense maps of 64 bits.
+import big
 import bitlinear
 import random
 import extra/timing
@@ -26,4 +27,9 @@ fn main() {
   })
 
   Console.print(report.text())
+
+  exponent = big.Nat.from_limbs(random_words(edit rng, 1_000_000 / 64))
+  start = Clock.monotonic()
+  output = dense.big_power(exponent).apply(1)
+  Console.print("an exponent of a million bits gave {output} in {Clock.monotonic() - start}")
 }
