@@ -207,7 +207,9 @@ proof fn covers_after_pivot(
   effect_of_update(r.undo, before.undo, before.missed, pivot, input, columns[bit])
   effect_of_update(r.missed, before.missed, before.missed, pivot, output, columns[bit])
   prove image(r.undo, columns[bit]) == unit(bit)
+  words.xor_self(image(before.missed, columns[bit]), output)
   prove image(r.missed, columns[bit]) == 0
+  words.xor_zero(image(r.kernel, r.choice[bit]), image(r.undo, columns[bit]))
   prove every i in 0..bit + 1 {
     image(r.undo, columns[i]) ^ image(r.kernel, r.choice[i]) == unit(i)
   }
@@ -363,4 +365,8 @@ pub proof fn undo_is_exact(r: Reduction, columns: Matrix, width: Width, word: u6
   input_splits(r, columns, width, word)
   matrix.image_of_zero(r.kernel, 64)
   words.only_zero_has_no_width(image(r.choice, word))
+  prove image(r.choice, word) == 0
+  prove image(r.kernel, image(r.choice, word)) == 0
+  words.xor_zero(image(r.kernel, image(r.choice, word)), image(r.undo, image(columns, word)))
+  words.xor_zero(image(r.missed, word), image(columns, image(r.undo, word)))
 }

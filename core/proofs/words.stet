@@ -95,3 +95,8 @@ proof fn same_next_bit(a: u64, b: u64, bit: Bit) {
   require a & ones(bit) == b & ones(bit), has_bit(a, bit) == has_bit(b, bit)
   claim a & ones(bit + 1) == b & ones(bit + 1) by bits
 }
+
+pub proof fn xor_self(a: u64, b: u64) {
+  require a == b
+  claim a ^ b == 0
+}
