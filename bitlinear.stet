@@ -66,7 +66,7 @@ pub fn from_columns(columns: [u64], constant: u64 = 0) -> LinearMap {
   require 1 <= columns.size <= 64
   require fits(constant, columns.size), every column in columns { fits(column, columns.size) }
   claim result.width == columns.size
-  claim result.output(0) == constant by { matrix.image_of_zero(result.matrix, 64) }
+  claim result.output(0) == constant
   claim every i, column in columns { result.output(unit(i)) == column ^ constant } by {
     matrix.image_of_unit(result.matrix, i, 64)
   }

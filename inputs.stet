@@ -32,7 +32,6 @@ pub fn LinearMap.inputs_for(self, output: u64) -> Inputs? {
     return none
   }
 
-  proof elimination.output_splits(reduction, @matrix, @width, @width, target)
   inputs = Inputs {
     first: matrix.times(reduction.undo, target),
     dimension: reduction.nullity,
@@ -61,7 +60,7 @@ pub fn Inputs.basis(self) -> List<u64> { copy @offsets[..@dimension] }
 
 // Counts from 0 through the words, from the smallest up. Returns none past the last.
 pub fn Inputs.get(self, index: u64) -> u64? {
-  claim (result is not none) == (index < 1 << @dimension) by { words.fits_below(index, @dimension) }
+  claim (result is not none) == (index < 1 << @dimension)
   claim if result is some(word) { @holds(word) and @index(word) == index } by {
     if fits(index, @dimension) { index_of_item(self, index) }
   }
@@ -79,7 +78,6 @@ pub fn Inputs.index_of(self, word: u64) -> u64? {
 
   index = matrix.times(@indexes, word)
   proof matrix.image_fits(@indexes, word, @dimension)
-  proof words.fits_below(index, @dimension)
   if @get(index) == word { index } else { none }
 }
 

@@ -22,10 +22,7 @@ pub fn LinearMap.big_power(self, exponent: big.Nat) -> LinearMap {
     proof one_more_high_bit(exponent.value(), bit)
     proof powers_add(self, map, done, map, done)
     map = map.then(map)
-    if exponent.has_bit(bit) {
-      proof powers_add(self, map, 2 * done, self, 1)
-      map = map.then(self)
-    }
+    if exponent.has_bit(bit) { map = map.then(self) }
   }
 
   map

@@ -28,6 +28,7 @@ pub fn LinearMap.to_program(self) -> Program {
   linear_part = @xor_constant(@constant)
   var best = @single_operation()
   for proposal in factored(linear_part) + routed(linear_part) {
+    // A proposal is only taken once it has been turned back into this very map.
     invariant best.reproduces(self)
 
     program = Program { width: @width, operations: with_constant(proposal, @constant, @width) }
@@ -83,7 +84,6 @@ fn LinearMap.then_operation(self, operation: Operation) -> LinearMap {
 
   var total = @mask(0)
   for at, term in operation.terms {
-    invariant total.width == @width
     invariant every word: u64 {
       total.output(word) == operations.sum_of(operation.terms[..at], @output(word), @width)
     }
@@ -100,11 +100,7 @@ pub fn Program.run(self, word: u64) -> u64 {
   claim result == @output(word)
 
   var value = word
-  for at, operation in @operations {
-    invariant value == operations.after_all(@operations[..at], word, @width)
-
-    value = operation.value(value, @width)
-  }
+  for operation in @operations { value = operation.value(value, @width) }
 
   value
 }

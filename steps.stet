@@ -47,8 +47,6 @@ pub fn LinearMap.rotate_right(self, distance: Distance) -> LinearMap {
     every bit in 0..@width {
       has_bit(result.output(word), bit) == has_bit(@output(word), (bit + distance) % @width)
     }
-  } by {
-    terms.opposite_rotation(bit, distance, @width)
   }
 
   @rotate_left((@width - distance % @width) % @width)

@@ -35,7 +35,11 @@ pub fn reduce(columns: Matrix, width: Width) -> Reduction {
   proof covers_at_first(reduction, columns, width)
   spec var pivots: u64 = 0
   for bit in 0..width {
+    // The fields are right for the input bits that have been taken in.
     invariant reduction.covers(columns, width, bit)
+
+    // Each of those bits added a pivot or a column of the kernel, and no pivot is ever missed
+    // again. So if the kernel ends up empty, every bit is a pivot, and nothing is missed.
     invariant fits(pivots, width) and pivots.count_ones() + reduction.nullity == bit
     invariant every i in 0..64 { reduction.missed[i] & pivots == 0 }
 

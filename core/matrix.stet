@@ -24,11 +24,7 @@ pub simd fn times(matrix: Matrix, word: u64) -> u64 {
   claim result == image(matrix, word)
 
   var total: u64 = 0
-  for i in 0..64 {
-    invariant total == partial_image(matrix, word, i)
-
-    total ^= if_set(word, i, matrix[i])
-  }
+  for i in 0..64 { total ^= if_set(word, i, matrix[i]) }
 
   total
 }

@@ -32,8 +32,6 @@ pub fn by_diagonals(columns: Matrix, width: Width) -> Operation {
 
   var found = List<Term>()
   for distance in 0..width {
-    invariant has_diagonals(found, columns, width, distance)
-
     spec before = found
     mask = diagonal(columns, distance, width)
     if mask != 0 { found.push(diagonal_term(distance, mask, width)) }

@@ -14,9 +14,6 @@ proof fn index_of_item(inputs: Inputs, index: u64) {
     image(inputs.indexes, inputs.first),
     image(inputs.indexes, image(inputs.offsets, index)),
   )
-  prove image(inputs.indexes, inputs.first ^ image(inputs.offsets, index)) == index
-  prove inputs.index(inputs.item(index))
-    == image(inputs.indexes, inputs.first ^ image(inputs.offsets, index))
 }
 
 proof fn has_no_inputs(map: LinearMap, r: Reduction, output: u64) {
@@ -45,13 +42,10 @@ proof fn holds_the_inputs(inputs: Inputs, map: LinearMap, r: Reduction, output: 
     words.xor_fits(inputs.first, offset, map.width)
     matrix.image_of_xor(map.matrix, inputs.first, offset, 64)
     words.cancel(output, map.constant)
-    prove image(map.matrix, word) == target
-    prove fits(word, map.width) and map.output(word) == output
   }
 
   if fits(word, map.width) and map.output(word) == output {
     elimination.input_splits(r, map.matrix, map.width, word)
     words.cancel(image(map.matrix, word), map.constant)
-    prove inputs.holds(word)
   }
 }

@@ -73,8 +73,6 @@ proof fn flipping_adds_a_column(map: LinearMap, input_bit: Bit, output_bit: Bit)
     matrix.image_of_xor(map.matrix, word, unit(input_bit), 64)
     matrix.image_of_unit(map.matrix, input_bit, 64)
     words.bit_of_xor(image(map.matrix, word), column, output_bit)
-    words.bit_of_xor(image(map.matrix, word), map.constant, output_bit)
-    words.bit_of_xor(image(map.matrix, word ^ unit(input_bit)), map.constant, output_bit)
   }
 }
 
@@ -92,7 +90,6 @@ proof fn agreeing_maps_are_equal(a: LinearMap, b: LinearMap) {
   prove a.constant == b.constant
   prove every i in 0..a.width { a.matrix[i] == b.matrix[i] } by {
     words.unit_fits(i, a.width)
-    prove a.output(unit(i)) == b.output(unit(i))
     matrix.image_of_unit(a.matrix, i, 64)
     matrix.image_of_unit(b.matrix, i, 64)
     words.cancel(a.matrix[i], a.constant)

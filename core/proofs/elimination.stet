@@ -56,7 +56,6 @@ proof fn cancels_word(second: Matrix, first: Matrix, width: BitCount, word: u64)
   product = matrix.composed(second, first)
   matrix.image_by_product(product, second, first, word, 64)
   matrix.images_agree(product, matrix.zero, width, word, 64)
-  matrix.image_by_zero(matrix.zero, word)
 }
 
 proof fn covers_at_first(r: Reduction, columns: Matrix, width: Width) {
@@ -67,9 +66,6 @@ proof fn covers_at_first(r: Reduction, columns: Matrix, width: Width) {
   }
 
   claim r.covers(columns, width, 0)
-
-  matrix.image_of_zero(columns, 64)
-  matrix.image_of_zero(r.choice, 64)
 }
 
 // What's known of the input that a step tries.
@@ -84,24 +80,15 @@ proof fn next_input(r: Reduction, columns: Matrix, width: Width, bit: Bit, input
   earlier = image(r.undo, columns[bit])
   output_splits(r, columns, width, bit, columns[bit])
   matrix.image_of_xor(columns, unit(bit), earlier, 64)
-  matrix.image_of_unit(columns, bit, 64)
   matrix.image_of_xor(r.choice, unit(bit), earlier, 64)
   matrix.image_of_unit(r.choice, bit, 64)
   words.cancel(image(columns, earlier), image(r.missed, columns[bit]))
-  words.cancel(earlier, unit(bit))
-  words.unit_fits(bit, bit + 1)
-  words.fits_wider(earlier, bit, bit + 1)
   words.xor_fits(unit(bit), earlier, bit + 1)
-  words.fits_wider(input, bit + 1, width)
 }
 
 proof fn all_fit_wider(columns: Matrix, width: BitCount, wider: BitCount) {
   require all_fit(columns, width), width <= wider
   claim all_fit(columns, wider)
-
-  prove every i in 0..64 { fits(columns[i], wider) } by {
-    words.fits_wider(columns[i], width, wider)
-  }
 }
 
 proof fn covers_after_loss(
@@ -132,8 +119,6 @@ proof fn covers_after_loss(
   next_input(before, columns, width, bit, input)
   output_splits(before, columns, width, bit, columns[bit])
   all_fit_wider(r.undo, bit, bit + 1)
-  all_fit_wider(before.kernel, bit, bit + 1)
-  all_fit_wider(before.choice, slot, slot + 1)
   words.unit_fits(slot, slot + 1)
   prove every i in 0..bit + 1 {
     image(r.undo, columns[i]) ^ image(r.kernel, r.choice[i]) == unit(i)
@@ -144,7 +129,6 @@ proof fn covers_after_loss(
 
   prove image(r.choice, input) == unit(slot) by {
     matrix.image_of_xor(r.choice, unit(bit), earlier, 64)
-    matrix.image_of_unit(r.choice, bit, 64)
     matrix.images_agree(r.choice, before.choice, bit, earlier, 64)
   }
 
@@ -179,13 +163,10 @@ proof fn covers_after_pivot(
 
   next_input(before, columns, width, bit, input)
   matrix.image_fits(before.missed, columns[bit], width)
-  all_fit_wider(before.undo, bit, bit + 1)
-  all_fit_wider(r.kernel, bit, bit + 1)
   update_fits(r.undo, before.undo, before.missed, pivot, input, bit + 1)
   update_is_within(r.undo, before.undo, before.missed, pivot, input, width)
   update_is_within(r.missed, before.missed, before.missed, pivot, output, width)
   matrix.image_of_zero(r.kernel, 64)
-  prove image(r.kernel, r.choice[bit]) == 0
   prove every i in 0..width { image(columns, r.undo[i]) ^ r.missed[i] == unit(i) } by {
     image_of_update(columns, before.undo[i], before.missed[i], pivot, input)
     words.cancel_in_both(
@@ -206,13 +187,8 @@ proof fn covers_after_pivot(
 
   effect_of_update(r.undo, before.undo, before.missed, pivot, input, columns[bit])
   effect_of_update(r.missed, before.missed, before.missed, pivot, output, columns[bit])
-  prove image(r.undo, columns[bit]) == unit(bit)
   words.xor_self(image(before.missed, columns[bit]), output)
-  prove image(r.missed, columns[bit]) == 0
   words.xor_zero(image(r.kernel, r.choice[bit]), image(r.undo, columns[bit]))
-  prove every i in 0..bit + 1 {
-    image(r.undo, columns[i]) ^ image(r.kernel, r.choice[i]) == unit(i)
-  }
 
   prove every i in 0..64 { image(r.choice, r.undo[i]) == 0 } by {
     image_of_update(r.choice, before.undo[i], before.missed[i], pivot, input)
@@ -231,8 +207,6 @@ proof fn update_fits(
     all_fit(columns, width),
     fits(value, width)
   claim all_fit(updated, width)
-
-  prove every i in 0..64 { fits(updated[i], width) } by { words.xor_fits(columns[i], value, width) }
 }
 
 proof fn update_is_within(
@@ -350,7 +324,6 @@ pub proof fn kernel_starts_with_a_collision(r: Reduction, columns: Matrix, width
   claim r.kernel[0] != 0 and fits(r.kernel[0], width)
   claim image(columns, r.kernel[0]) == image(columns, 0)
 
-  matrix.image_of_zero(columns, 64)
   matrix.image_of_zero(r.choice, 64)
 }
 
@@ -364,9 +337,5 @@ pub proof fn undo_is_exact(r: Reduction, columns: Matrix, width: Width, word: u6
   matrix.image_by_zero(r.missed, word)
   input_splits(r, columns, width, word)
   matrix.image_of_zero(r.kernel, 64)
-  words.only_zero_has_no_width(image(r.choice, word))
-  prove image(r.choice, word) == 0
-  prove image(r.kernel, image(r.choice, word)) == 0
   words.xor_zero(image(r.kernel, image(r.choice, word)), image(r.undo, image(columns, word)))
-  words.xor_zero(image(r.missed, word), image(columns, image(r.undo, word)))
 }

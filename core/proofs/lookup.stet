@@ -16,14 +16,6 @@ proof fn one_more_digit(columns: Matrix, word: u64, group: Group) {
     == partial_image(columns, word, 4 * group) ^ digit_image(columns, group, digit_of(word, group))
 
   at = 4 * group
-  prove partial_image(columns, word, at + 4)
-      == partial_image(columns, word, at)
-        ^ if_set(word, at, columns[at])
-        ^ if_set(word, at + 1, columns[at + 1])
-        ^ if_set(word, at + 2, columns[at + 2])
-        ^ if_set(word, at + 3, columns[at + 3]) by {
-    unfold partial_image(columns, word, at + 4) 4
-  }
 
   four_bits(
     partial_image(columns, word, at),

@@ -99,17 +99,12 @@ pub proof fn images_agree(a: Matrix, b: Matrix, width: words.BitCount, word: u64
   require 0 <= n <= 64, fits(word, width), every i in 0..width { a[i] == b[i] }
   claim partial_image(a, word, n) == partial_image(b, word, n)
 
-  if n > 0 {
-    images_agree(a, b, width, word, n - 1)
-    words.one_more_bit(word, width, n - 1)
-  }
+  if n > 0 { images_agree(a, b, width, word, n - 1) }
 }
 
 pub proof fn image_by_zero(matrix: Matrix, word: u64) {
   require every i in 0..64 { matrix[i] == 0 }
   claim image(matrix, word) == 0
-
-  image_avoids(matrix, word, words.every_bit, 64)
 }
 
 pub proof fn image_fits(matrix: Matrix, word: u64, width: words.BitCount) {

@@ -27,7 +27,6 @@ proof fn bit_of_diagonal_term(distance: Distance, mask: u64, width: Width, i: Bi
   claim has_bit(diagonal_term(distance, mask, width).value(unit(i), width), bit)
     == (bit < width and gap(i, bit, width) == distance and has_bit(mask, bit))
 
-  terms.bit_of_value(diagonal_term(distance, mask, width), i, width, bit)
   words.bit_of_low_part(mask, distance, bit)
 }
 
@@ -44,8 +43,6 @@ proof fn one_more_diagonal(
   require found == if mask == 0 { before } else { before + [diagonal_term(distance, mask, width)] }
   claim has_diagonals(found, columns, width, distance + 1)
 
-  term = diagonal_term(distance, mask, width)
-  zero_has_no_bits()
   prove every i in 0..width {
     every bit in 0..64 {
       has_bit(sum_of(found, unit(i), width), bit)
@@ -53,10 +50,6 @@ proof fn one_more_diagonal(
     }
   } by {
     bit_of_diagonal_term(distance, mask, width, i, bit)
-    words.bit_of_xor(sum_of(before, unit(i), width), term.value(unit(i), width), bit)
-    prove if mask != 0 {
-      sum_of(found, unit(i), width) == sum_of(before, unit(i), width) ^ term.value(unit(i), width)
-    }
   }
 }
 
@@ -97,7 +90,5 @@ pub proof fn sum_is_image(list: [Term], columns: Matrix, width: Width, word: u64
     words.one_more_bit(word, width, n - 1)
     words.masking_keeps(columns[n - 1], width)
     sum_of_xor(list, word & ones(n - 1), if_set(word, n - 1, unit(n - 1)), width)
-    prove sum_of(list, if_set(word, n - 1, unit(n - 1)), width)
-      == if_set(word, n - 1, columns[n - 1])
   }
 }

@@ -27,9 +27,6 @@ proof fn rotation_of_xor(a: u64, b: u64, distance: Distance, width: Width) {
   if distance > 0 {
     low_a = a & ones(width)
     low_b = b & ones(width)
-    shifts_of_xor(a, b, distance)
-    words.mask_of_xor(a, b, ones(width))
-    shifts_of_xor(low_a, low_b, width - distance)
     words.regroup(
       a <<% distance,
       b <<% distance,
@@ -89,40 +86,4 @@ proof fn rotation_moves_bit(word: u64, distance: Distance, width: Width, bit: wo
     rotated(word, distance % width, width) & (words.every_bit & ones(width)),
     (bit + distance) % width,
   ) == has_bit(word, bit) by bits
-}
-
-pub proof fn opposite_rotation(bit: words.Bit, distance: Distance, width: Width) {
-  require bit < width
-  claim ((bit + distance) % width + (width - distance % width) % width) % width == bit by bits
-}
-
-// Where a term takes a single bit.
-pub proof fn bit_of_value(term: Term, from: words.Bit, width: Width, bit: words.Bit) {
-  require from < width
-  claim has_bit(term.value(words.unit(from), width), bit)
-    == (bit < width and has_bit(term.mask, bit) and match term.shift {
-      :left(distance) => bit == from + distance
-      :right(distance) => bit == from - distance
-      :rotate_left(distance) =>
-        bit == from + distance % width or bit == from + distance % width - width
-    })
-
-  words.bit_of_and(term.shift.move(words.unit(from), width), term.mask & ones(width), bit)
-  words.bit_of_and(term.mask, ones(width), bit)
-  if term.shift is :left(distance) { bit_of_shifts(from, distance, bit) }
-  if term.shift is :right(distance) { bit_of_shifts(from, distance, bit) }
-  if term.shift is :rotate_left(distance) and bit < width {
-    bit_of_rotation(from, distance % width, width, bit)
-  }
-}
-
-proof fn bit_of_shifts(from: words.Bit, distance: Distance, bit: words.Bit) {
-  claim has_bit(words.unit(from) <<% distance, bit) == (bit == from + distance) by bits
-  claim has_bit(words.unit(from) >> distance, bit) == (bit == from - distance) by bits
-}
-
-proof fn bit_of_rotation(from: words.Bit, distance: Distance, width: Width, bit: words.Bit) {
-  require from < width, distance < width, bit < width
-  claim has_bit(rotated(words.unit(from), distance, width), bit)
-    == (bit == from + distance or bit == from + distance - width) by bits
 }

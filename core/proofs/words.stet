@@ -36,11 +36,6 @@ pub proof fn xor_fits(a: u64, b: u64, width: BitCount) {
   claim fits(a ^ b, width) by bits
 }
 
-pub proof fn fits_wider(word: u64, width: BitCount, wider: BitCount) {
-  require fits(word, width), width <= wider
-  claim fits(word, wider) by bits
-}
-
 pub proof fn no_bit_is_left(word: u64, mask: u64, width: BitCount) {
   require fits(word, width), fits(mask, width), mask.count_ones() == width, word & mask == 0
   claim word == 0 by bits
@@ -51,12 +46,6 @@ pub proof fn if_set_picks(word: u64, bit: Bit, value: u64) {
   claim if_set(0, bit, value) == 0
 }
 
-pub proof fn only_zero_has_no_width(word: u64) { claim fits(word, 0) == (word == 0) }
-
-pub proof fn fits_below(word: u64, width: BitCount) {
-  claim fits(word, width) == (word < 1 << width)
-}
-
 pub proof fn xor_zero(zero: u64, word: u64) {
   require zero == 0
   claim zero ^ word == word and word ^ zero == word
@@ -64,10 +53,6 @@ pub proof fn xor_zero(zero: u64, word: u64) {
 
 pub proof fn bit_of_xor(a: u64, b: u64, bit: Bit) {
   claim has_bit(a ^ b, bit) == (has_bit(a, bit) != has_bit(b, bit))
-}
-
-pub proof fn bit_of_and(a: u64, b: u64, bit: Bit) {
-  claim has_bit(a & b, bit) == (has_bit(a, bit) and has_bit(b, bit))
 }
 
 pub proof fn bit_of_low_part(word: u64, width: BitCount, bit: Bit) {
@@ -86,7 +71,6 @@ pub proof fn same_low_bits(low: u64, word: u64, width: BitCount, n: BitCount) {
 
   if n > 0 {
     same_low_bits(low, word, width, n - 1)
-    bit_of_and(word, ones(width), n - 1)
     same_next_bit(low, word & ones(width), n - 1)
   }
 }
