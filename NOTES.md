@@ -14,3 +14,15 @@
 4. The inputs that I'm given for an output are all of its inputs, each once, and no others.
 5. An output bit is said to depend on an input bit exactly when flipping that input flips it.
 6. The emitted operations reproduce the map on every word.
+
+## Other rules
+- The power 0 is the identity, even for a map with no inverse. For a negative power, raise the
+  inverse.
+- A shift by the width or more gives 0, and a rotation goes by the remainder of its distance.
+- A mask may have bits beyond the width, which make no difference. A constant or a column may not.
+- Equal maps give the same program, however they were built, and the identity's has no operations.
+- Of two programs, the shorter is the one with fewer instructions, and then fewer statements. A
+  rotation counts as one instruction.
+- Printed C is for the narrowest of uint8_t to uint64_t that holds the word, and masks the left
+  shifts and rotations of a narrower word.
+- A map prints as a row for each output bit, highest first, with its bit of the constant last.
