@@ -55,8 +55,18 @@ pub fn Inputs.count(self) -> i128 {
   i128(1) << @dimension
 }
 
-// The words whose exclusive-ors are the differences between the inputs.
-pub fn Inputs.basis(self) -> List<u64> { copy @offsets[..@dimension] }
+// The words whose exclusive-ors are the differences between the inputs. The bits of an index pick
+// the ones to add to `first`.
+pub fn Inputs.basis(self) -> List<u64> {
+  claim result.size == @dimension
+  claim every index: u64 {
+    if fits(index, @dimension) { @get(index) == @first ^ combination(result, index) }
+  } by {
+    if fits(index, @dimension) { combination_is_image(result, @offsets, index) }
+  }
+
+  copy @offsets[..@dimension]
+}
 
 // Counts from 0 through the words, from the smallest up. Returns none past the last.
 pub fn Inputs.get(self, index: u64) -> u64? {
@@ -108,3 +118,12 @@ pub spec fn Inputs.holds(self, word: u64) -> Bool { @item(@index(word)) == word 
 spec fn Inputs.item(self, index: u64) -> u64 { @first ^ image(@offsets, index) }
 
 spec fn Inputs.index(self, word: u64) -> u64 { image(@indexes, word) }
+
+// The exclusive-or of the words that the choice's bits pick, where bit 0 picks the first.
+pub spec fn combination(basis: [u64], choice: u64) -> u64 {
+  require basis.size <= 64
+
+  last = basis.last() else return 0
+  rest = combination(basis[..basis.size - 1], choice)
+  if has_bit(choice, basis.size - 1) { rest ^ last } else { rest }
+}

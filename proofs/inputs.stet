@@ -49,3 +49,20 @@ proof fn holds_the_inputs(inputs: Inputs, map: LinearMap, r: Reduction, output: 
     words.cancel(image(map.matrix, word), map.constant)
   }
 }
+
+proof fn combination_is_image(basis: [u64], columns: Matrix, choice: u64) {
+  require basis.size <= 64, fits(choice, basis.size), every i, word in basis { word == columns[i] }
+  claim combination(basis, choice) == image(columns, choice)
+
+  combination_is_partial_image(basis, columns, choice)
+  matrix.image_of_narrow_word(columns, choice, basis.size, 64)
+}
+
+proof fn combination_is_partial_image(basis: [u64], columns: Matrix, choice: u64) {
+  require basis.size <= 64, every i, word in basis { word == columns[i] }
+  claim combination(basis, choice) == matrix.partial_image(columns, choice, basis.size)
+
+  if basis.size > 0 {
+    combination_is_partial_image(basis[..basis.size - 1], columns, choice)
+  }
+}

@@ -18,12 +18,20 @@ test "the inputs for an output are those that a search of every word finds, in o
   }
 
   expect inputs.iter().list() == expected
+  expect span(inputs.first, inputs.basis()) == expected
   expect inputs.count() == expected.size and inputs.first == expected[0]
   expect every_word.filter(input => inputs.has(input)) == expected
   expect inputs.get(u64(expected.size)) is none and not inputs.has(u64(1 << width))
 }
 
 type Narrow = Int where 1 <= it <= 7
+
+// Builds the inputs as a user would, by doubling the list for each word of the basis.
+fn span(first: u64, basis: [u64]) -> List<u64> {
+  var words: List<u64> = [first]
+  for offset in basis { words.append(words.map(word => word ^ offset)) }
+  words
+}
 
 test "a word is among the inputs for its own output" (sample: Sample, word: u64) {
   model = sample.model()
@@ -53,4 +61,5 @@ test "a map that loses every bit has all 2^64 words as inputs" {
   inputs = map.inputs_for(7) else panic("7 is the only output")
   expect inputs.count() == i128(1) << 64
   expect inputs.get(u64.max_value()) == u64.max_value()
+  expect inputs.basis() == List.filled_by(64, bit => u64(1) << bit)
 }

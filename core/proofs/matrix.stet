@@ -102,6 +102,16 @@ pub proof fn images_agree(a: Matrix, b: Matrix, width: words.BitCount, word: u64
   if n > 0 { images_agree(a, b, width, word, n - 1) }
 }
 
+pub proof fn image_of_narrow_word(matrix: Matrix, word: u64, width: words.BitCount, n: Int) {
+  require width <= n <= 64, fits(word, width)
+  claim partial_image(matrix, word, n) == partial_image(matrix, word, width)
+
+  if n > width {
+    image_of_narrow_word(matrix, word, width, n - 1)
+    words.one_more_bit(word, width, n - 1)
+  }
+}
+
 pub proof fn image_by_zero(matrix: Matrix, word: u64) {
   require every i in 0..64 { matrix[i] == 0 }
   claim image(matrix, word) == 0
