@@ -98,18 +98,35 @@ pub fn Inputs.has(self, word: u64) -> Bool {
 }
 
 // Goes through the words for a `for` loop, from the smallest up.
-pub fn Inputs.iter(self) -> InputsIterator { InputsIterator { inputs: self, index: 0 } }
+pub fn Inputs.iter(self) -> InputsIterator {
+  claim result.remaining().size == @count()
+  claim every index, word in result.remaining() { @get(u64(index)) == word }
+
+  InputsIterator { inputs: self, index: 0 }
+}
 
 // The index is none once it has passed the largest u64.
 pub type InputsIterator { inputs: Inputs, index: u64? }
 
 pub InputsIterator is Iterator {
   fn next(edit self) -> u64? {
+    claim if result is some(word) {
+      (old self).remaining() == [word] + @remaining()
+    } else {
+      (old self).remaining().is_empty() and @remaining().is_empty()
+    }
+
     index = try @index
     word = try @inputs.get(index)
     @index = index.checked_add(1)
     word
   }
+}
+
+// The words that `next` has yet to give.
+pub spec fn InputsIterator.remaining(self) -> [u64] {
+  start = @index else return []
+  range_list(start, 1 << @inputs.dimension).map(index => @inputs.item(u64(index)))
 }
 
 // What `has` returns.

@@ -55,6 +55,15 @@ test "every two-bit matrix and constant" {
   }
 }
 
+test "going through a large set gives every input, and then stays at the end" {
+  // Bits 1 to 17 are lost, so the inputs are 2^17 odd numbers in a row.
+  inputs = identity(20).mask(0xc0001).inputs_for(0x80001) else panic("the mask keeps those bits")
+  var words = inputs.iter()
+  for n in 0..1 << 17 { expect words.next() == u64(0x80001 + 2 * n) }
+  expect words.next() is none
+  expect words.next() is none
+}
+
 test "a map that loses every bit has all 2^64 words as inputs" {
   map = identity(64).mask(0).xor_constant(7)
   expect map.inputs_for(6) is none
