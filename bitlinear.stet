@@ -6,6 +6,7 @@ pub module
 import big
 import masks
 import ./core/c_code
+import ./core/echelon
 import ./core/elimination { Reduction }
 import ./core/lookup
 import ./core/matrix { Matrix, image, is_within }

@@ -13,6 +13,7 @@ pub type Inputs {
   claim image(@indexes, @first) == 0
   claim every i in 0..64 { fits(@indexes[i], @dimension) }
   claim every i in 0..@dimension { image(@indexes, @offsets[i]) == unit(i) }
+  claim echelon.is_echelon(@offsets, @dimension) and echelon.all_raise(@offsets, @dimension, @first)
 
 // Returns the words that the map turns into this output, or none if there are none.
 pub fn LinearMap.inputs_for(self, output: u64) -> Inputs? {
@@ -32,6 +33,7 @@ pub fn LinearMap.inputs_for(self, output: u64) -> Inputs? {
     return none
   }
 
+  proof echelon.all_raise_image(reduction.kernel, reduction.nullity, reduction.undo, target, 64)
   inputs = Inputs {
     first: matrix.times(reduction.undo, target),
     dimension: reduction.nullity,
@@ -76,9 +78,18 @@ pub fn Inputs.get(self, index: u64) -> u64? {
   }
 
   claim if result is some(word) { word == @item(index) }
+  claim if index == 0 { result == @first } by { matrix.image_of_zero(@offsets, 64) }
 
   if not fits(index, @dimension) { return none }
   @first ^ matrix.times(@offsets, index)
+}
+
+// Each word from `get` is larger than those before it.
+pub proof fn inputs_come_smallest_first(inputs: Inputs, earlier: u64, later: u64) {
+  require earlier < later < inputs.count()
+  claim inputs.get(earlier) is some(a) and inputs.get(later) is some(b) and a < b
+
+  echelon.images_rise(inputs.offsets, inputs.dimension, inputs.first, earlier, later)
 }
 
 // Returns the index at which `get` has the word, or none if it isn't one of these.

@@ -1,8 +1,9 @@
 // Gaussian elimination, which works out how much of what a matrix does can be undone.
+import ./echelon { all_raise, is_echelon }
 import ./matrix { Matrix, image, is_within, partial_image, times }
 import ./words { Bit, BitCount, Width, fits, if_set, ones, unit }
 
-part proofs/elimination
+part proofs/elimination, proofs/ordering
 
 pub data Reduction {
   // Turns an output into an input that gives it, if there is one.
@@ -20,6 +21,7 @@ pub data Reduction {
 pub fn reduce(columns: Matrix, width: Width) -> Reduction {
   proved require is_within(columns, width)
   claim result.covers(columns, width, width)
+  claim result.is_ordered()
   claim if result.nullity == 0 {
     every i in 0..64 { result.missed[i] == 0 }
   }
@@ -37,6 +39,7 @@ pub fn reduce(columns: Matrix, width: Width) -> Reduction {
   for bit in 0..width {
     // The fields are right for the input bits that have been taken in.
     invariant reduction.covers(columns, width, bit)
+    invariant reduction.is_ordered()
 
     // Each of those bits added a pivot or a column of the kernel, and no pivot is ever missed
     // again. So if the kernel ends up empty, every bit is a pivot, and nothing is missed.
@@ -51,11 +54,13 @@ pub fn reduce(columns: Matrix, width: Width) -> Reduction {
       reduction.choice[bit] = unit(reduction.nullity)
       reduction.nullity += 1
       proof covers_after_loss(reduction, before, columns, width, bit, input)
+      proof ordered_after_loss(reduction, before, columns, width, bit, input)
     } else {
       pivot = output.trailing_zeros()
       reduction.undo = add_where_set(reduction.undo, reduction.missed, pivot, input)
       reduction.missed = add_where_set(reduction.missed, reduction.missed, pivot, output)
       proof covers_after_pivot(reduction, before, columns, width, bit, input, output, pivot)
+      proof ordered_after_pivot(reduction, before, columns, width, bit, input, pivot)
       proof one_more_pivot(reduction.missed, before.missed, width, columns[bit], pivots, pivot)
       spec pivots |= unit(pivot)
     }
@@ -92,6 +97,11 @@ pub spec fn Reduction.covers(self, columns: Matrix, width: Width, done: BitCount
     and cancels(@missed, columns, done)
     and cancels(columns, @kernel, 64)
     and cancels(@choice, @undo, 64)
+}
+
+// Whether `undo` gives the smallest input, and the kernel's columns count up from there.
+pub spec fn Reduction.is_ordered(self) -> Bool {
+  is_echelon(@kernel, @nullity) and every i in 0..64 { all_raise(@kernel, @nullity, @undo[i]) }
 }
 
 spec fn all_fit(columns: Matrix, width: BitCount) -> Bool {
