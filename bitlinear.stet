@@ -78,7 +78,14 @@ pub fn from_columns(columns: [u64], constant: u64 = 0) -> LinearMap {
 }
 
 // The matrix's columns, as `from_columns` takes them.
-pub fn LinearMap.columns(self) -> List<u64> { copy @matrix[..@width] }
+pub fn LinearMap.columns(self) -> List<u64> {
+  claim result.size == @width
+  claim every i, column in result { @output(unit(i)) == column ^ @constant } by {
+    matrix.image_of_unit(@matrix, i, 64)
+  }
+
+  copy @matrix[..@width]
+}
 
 // The output for a word.
 pub fn LinearMap.apply(self, word: u64) -> u64 {
@@ -142,6 +149,13 @@ pub fn LinearMap.then(self, next: LinearMap) -> LinearMap {
   product = lookup.product(next.matrix, @matrix)
   proof matrix.product_is_within(product, next.matrix, @matrix, @width)
   LinearMap { width: @width, matrix: product, constant: next.apply(@constant) }
+}
+
+// A map's `constant` is what 0 turns into.
+pub proof fn zero_gives_the_constant(map: LinearMap) {
+  claim map.output(0) == map.constant
+
+  matrix.image_of_zero(map.matrix, 64)
 }
 
 // Maps of one width are `==` exactly when they agree on every word.

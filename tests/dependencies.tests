@@ -21,3 +21,14 @@ test "an output bit depends on just the input bits that flip it" (sample: Sample
 test "a map prints as its matrix and its constant" {
   expect "{identity(3).xor_shift_right(1).xor_constant(1)}" == "100 + 0\n110 + 0\n011 + 1"
 }
+
+test "any map prints a row for each output bit, highest first" (sample: Sample) {
+  model = sample.model()
+  var rows = List<Text>()
+  for bit in reverse 0..sample.width {
+    digits = model.columns.reversed().map(column => "{Int(is_set(column, bit))}")
+    rows.push("{digits.join("")} + {Int(is_set(model.constant, bit))}")
+  }
+
+  expect "{sample.map()}" == rows.join("\n")
+}

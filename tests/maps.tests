@@ -14,6 +14,7 @@ test "a map agrees with its table of bits" (sample: Sample, word: u64) {
 
 test "a map can be rebuilt from its columns" (sample: Sample) {
   map = sample.map()
+  expect map.columns() == sample.model().columns and map.constant == sample.model().constant
   expect from_columns(map.columns(), map.constant) == map
 }
 

@@ -8,12 +8,16 @@ type Mistake =
   | wide_output
   | wide_constant
   | wide_column
+  | wide_last_column
+  | wide_constant_for_columns
   | wide_program_input
   | no_columns
   | too_many_columns
   | missing_bit
   | adding_two_widths
   | composing_two_widths
+  | adding_a_narrower_map
+  | composing_with_a_narrower_map
 
 fn make(mistake: Mistake, width: bitlinear.Width) {
   map = identity(width)
@@ -23,12 +27,16 @@ fn make(mistake: Mistake, width: bitlinear.Width) {
     :wide_output => _ = map.inputs_for(too_wide)
     :wide_constant => _ = map.xor_constant(too_wide)
     :wide_column => _ = from_columns(List.filled(width, too_wide))
+    :wide_last_column => _ = from_columns(map.columns()[1..] + [too_wide])
+    :wide_constant_for_columns => _ = from_columns(map.columns(), too_wide)
     :wide_program_input => _ = map.to_program().run(too_wide)
     :no_columns => _ = from_columns(map.columns()[width..])
     :too_many_columns => _ = from_columns(List.filled(64 + width, u64(0)))
     :missing_bit => _ = map.depends_on(width)
     :adding_two_widths => _ = map.add(identity(width + 1))
     :composing_two_widths => _ = map.then(identity(width + 1))
+    :adding_a_narrower_map => _ = identity(width + 1).add(map)
+    :composing_with_a_narrower_map => _ = identity(width + 1).then(map)
   }
 }
 
