@@ -20,6 +20,28 @@ pub fn Term.value(self, word: u64, width: Width) -> u64 {
   @shift.move(word, width) & (@mask & ones(width))
 }
 
+// Every claim about a program rests on `value`, so this says what it is, a bit at a time.
+pub proof fn value_moves_bits(term: Term, word: u64, width: Width, bit: words.Bit) {
+  require fits(word, width)
+
+  spec from = match term.shift {
+    :left(distance) => bit - distance
+    :right(distance) => bit + distance
+    :rotate_left(distance) => (bit - distance).floor_mod(width)
+  }
+
+  claim has_bit(term.value(word, width), bit)
+    == (bit < width and has_bit(term.mask, bit) and 0 <= from < width and has_bit(word, from))
+
+  bit_of_masked(term.shift.move(word, width), term.mask, width, bit)
+  if term.shift is :left(distance) { bit_of_shifts(word, distance, width, bit) }
+  if term.shift is :right(distance) { bit_of_shifts(word, distance, width, bit) }
+  if term.shift is :rotate_left(distance) and bit < width {
+    bit_of_rotation(word, distance % width, width, bit)
+    rotation_source(distance, width, bit)
+  }
+}
+
 // This leaves stray bits beyond the width, for the caller to mask off.
 fn Shift.move(self, word: u64, width: Width) -> u64 {
   match self {
