@@ -19,7 +19,8 @@
 - The power 0 is the identity, even for a map with no inverse. For a negative power, raise the
   inverse.
 - A shift by the width or more gives 0, and a rotation goes by the remainder of its distance.
-- A mask may have bits beyond the width, which make no difference. A constant or a column may not.
+- A mask may have bits beyond the width, which make no difference. A map's constant or column may
+  not. In a `Program` that's written by hand, a constant's bits beyond the width are ignored.
 - Equal maps give the same program, however they were built, and the identity's has no operations.
 - Of two programs, the shorter is the one with fewer instructions, and then fewer statements. A
   rotation counts as one instruction.

@@ -1,8 +1,12 @@
-// Has a C compiler run the emitted code, for maps of every width, and compare it with `apply`.
-import bitlinear { LinearMap, Width }
+// Has a C compiler run the printed code at every width. A map's code has to agree with `apply`, and
+// that of a program that's written by hand with `run`.
+import bitlinear { LinearMap, Operation, Program, Shift, Term, Width }
 import exec
 import io
 import random
+
+// A program, and what its C function has to return for each of the words that are tried.
+type Case { program: Program, outputs: List<u64> }
 
 fn random_word(edit rng: random.Rng, width: Width) -> u64 {
   ((u64(rng.below(1 << 32)) << 32) | u64(rng.below(1 << 32))) >> (64 - width)
@@ -26,26 +30,106 @@ fn sample_maps(edit rng: random.Rng, width: Width) -> List<LinearMap> {
   ]
 }
 
-fn main() {
-  var rng = random.new(1), functions = "", checks = "", count = 0
-  for width in 1..=64 {
-    for map in sample_maps(edit rng, width) {
-      count += 1
-      name = "map_{count}"
-      functions.add("{map.to_program().to_c(name)}\n")
-      for _ in 0..4 {
-        word = random_word(edit rng, width)
-        checks.add("  assert({name}({word}u) == {map.apply(word)}u);\n")
+// Every shift and rotation that a term can have, including those by the width or more.
+fn every_shift() -> List<Shift> {
+  var shifts = List<Shift>()
+  for n in 0..64 { shifts.extend([:left(n), :right(n), :rotate_left(n)]) }
+  shifts
+}
+
+// Masks and constants may have bits beyond the width, or only those.
+fn odd_word(edit rng: random.Rng, width: Width) -> u64 {
+  ones = u64.max_value() >> (64 - width)
+  match rng.below(6) {
+    0 => 0
+    1 => ones
+    2 => ~ones
+    3 => u64.max_value()
+    else => rng.next()
+  }
+}
+
+fn random_operation(edit rng: random.Rng, width: Width) -> Operation {
+  // The bare word prints differently, as `x ^= …`, so it should come up often.
+  shifts = every_shift() + List.filled(48, Shift.left(0))
+  terms = List.filled_by(rng.below(6), _ => Term {
+    shift: shifts[rng.below(shifts.size)],
+    mask: odd_word(edit rng, width),
+  })
+
+  Operation { terms, constant: odd_word(edit rng, width) }
+}
+
+fn programs_by_hand(edit rng: random.Rng, width: Width) -> List<Program> {
+  var lists = List<List<Operation>>()
+  for shift in every_shift() {
+    lists.push([Operation { terms: [Term { shift, mask: u64.max_value() }] }])
+  }
+
+  for n in 0..40 {
+    lists.push(List.filled_by(n % 4, _ => random_operation(edit rng, width)))
+  }
+
+  lists.map(operations => Program { width, operations })
+}
+
+// A C program that prints a line of outputs for each case.
+fn c_source(cases: [Case], words: [u64], width: Width) -> Text {
+  var source = "#include <stdint.h>\n#include <stdio.h>\n", names = List<Text>()
+  for n, case in cases {
+    names.push("f{n}")
+    source.add("{case.program.to_c("f{n}")}\n")
+  }
+
+  // The compiler refuses a function whose type isn't the narrowest that holds the word.
+  bits = [8, 16, 32, 64].first_where(bits => bits >= width) else panic("64 bits hold any word")
+  source + """
+    typedef uint{bits}_t word;
+    word (*const functions[])(word) = \{{names.join(", ")}};
+    const word words[] = \{{words.map(word => "{word}u").join(", ")}};
+    int main(void) \{
+      for (int f = 0; f < {cases.size}; f++) \{
+        for (int w = 0; w < {words.size}; w++)
+          printf("%llu ", (unsigned long long)functions[f](words[w]));
+        printf("\\n");
       }
+    }
+
+    """
+}
+
+// Returns how many functions were tried.
+fn check_width(width: Width) -> Int {
+  var rng = random.new(width)
+  words = [0, u64.max_value() >> (64 - width)]
+    + List.filled_by(width, bit => u64(1) << bit)
+    + List.filled_by(4, _ => random_word(edit rng, width))
+
+  var cases = List<Case>()
+  for map in sample_maps(edit rng, width) {
+    cases.push(Case { program: map.to_program(), outputs: words.map(word => map.apply(word)) })
+  }
+
+  for program in programs_by_hand(edit rng, width) {
+    cases.push(Case { program, outputs: words.map(word => program.run(word)) })
+  }
+
+  io.save("tmp/emitted.c", c_source(cases, words, width))
+  _ = exec.output("cc -Wall -Wextra -Werror -o tmp/emitted tmp/emitted.c", timeout: 2m)
+  printed = exec.output("tmp/emitted", timeout: 2m)
+  lines = printed.lines()
+  for n, case in cases {
+    if lines[n].trim() != case.outputs.map(output => "{output}").join(" ") {
+      panic("f{n} in tmp/emitted.c gives the wrong outputs for a width of {width}")
     }
   }
 
+  cases.size
+}
+
+fn main() {
   io.make_folders("tmp")
-  io.save(
-    "tmp/emitted.c",
-    "#include <assert.h>\n#include <stdint.h>\n{functions}int main(void) \{\n{checks}}\n",
-  )
-  _ = exec.output("cc -Wall -Wextra -Werror -o tmp/emitted tmp/emitted.c", timeout: 2m)
-  _ = exec.output("tmp/emitted", timeout: 2m)
-  Console.print("{count} C functions agree with their maps")
+  var count = 0
+  for width in 1..=64 { count += check_width(width) }
+  Console.print("{count} C functions agree with their maps and programs")
 }

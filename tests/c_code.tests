@@ -32,3 +32,9 @@ test "a long operation has an operand on each line, and drops a term that's alwa
     """
   expect program.instruction_count() == 6
 }
+
+test "a rotation prints as its remainder, and a constant without its bits beyond the width" {
+  term = Term { shift: :rotate_left(13), mask: 0xfe }
+  program = Program { width: 5, operations: [Operation { terms: [term], constant: 0xe2 }] }
+  expect "{program}" == "x = (((x << 3) | (x >> 2)) & 0x1e) ^ 0x02;"
+}
