@@ -7,6 +7,10 @@ import ./words { Width, every_bit, ones }
 const operands_on_a_line = 3
 
 pub fn type_width(width: Width) -> Width {
+  spec c_types = [8, 16, 32, 64]
+  claim c_types.has(result) and result >= width
+  claim every bits in c_types { bits < width or bits >= result }
+
   if width <= 8 { 8 } else if width <= 16 { 16 } else if width <= 32 { 32 } else { 64 }
 }
 

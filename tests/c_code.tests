@@ -38,3 +38,14 @@ test "a rotation prints as its remainder, and a constant without its bits beyond
   program = Program { width: 5, operations: [Operation { terms: [term], constant: 0xe2 }] }
   expect "{program}" == "x = (((x << 3) | (x >> 2)) & 0x1e) ^ 0x02;"
 }
+
+test "a function takes the narrowest type, and masks a left shift if the word is narrower" {
+  (narrowest, widest) = each((2, 8), (9, 16), (17, 32), (33, 64))
+  for width in narrowest..=widest {
+    code = identity(width).shift_left(1).to_program().to_c("f")
+    expect code.starts_with("uint{widest}_t f(uint{widest}_t x) \{\n")
+    expect code.has('&') == (width < widest)
+  }
+}
+
+expect identity(1).to_program().to_c("f") == "uint8_t f(uint8_t x) \{\n  return x;\n}"
