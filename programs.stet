@@ -24,12 +24,14 @@ Program is Shown {
 // the fewest there are. Equal maps give the same program, however they were built.
 pub fn LinearMap.to_program(self) -> Program {
   claim result.reproduces(self)
+  claim result.instruction_count() <= 3 * @width
 
   linear_part = @xor_constant(@constant)
   var best = @single_operation()
   for proposal in factored(linear_part) + routed(linear_part) {
     // A proposal is only taken once it has been turned back into this very map.
     invariant best.reproduces(self)
+    invariant best.instruction_count() <= 3 * @width
 
     program = Program { width: @width, operations: with_constant(proposal, @constant, @width) }
     if program.size() < best.size() and program.to_map() == self { best = program }
@@ -41,6 +43,7 @@ pub fn LinearMap.to_program(self) -> Program {
 // The program that every map has, with at most a term for each bit of the width.
 fn LinearMap.single_operation(self) -> Program {
   claim result.reproduces(self)
+  claim result.instruction_count() <= 3 * @width
 
   operation = Operation { ..operations.by_diagonals(@matrix, @width), constant: @constant }
   program = Program { width: @width, operations: [operation] }

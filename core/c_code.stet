@@ -16,6 +16,8 @@ pub fn type_width(width: Width) -> Width {
 
 // The shifts, rotations, masks and exclusive-ors in the operations' statements.
 pub fn instruction_count(list: [Operation], width: Width) -> Int {
+  claim result <= 3 * list.sum(operation => operation.terms.size)
+
   var count = 0
   for operation in list {
     var operands = Int(operation.constant & ones(width) != 0)

@@ -25,7 +25,7 @@ pub fn Operation.value(self, word: u64, width: Width) -> u64 {
 // One operation that does what the matrix does. The bits that move equally far, counting around
 // the end of the word, lie on one diagonal of the matrix, and share a term.
 pub fn by_diagonals(columns: Matrix, width: Width) -> Operation {
-  claim result.constant == 0
+  claim result.constant == 0 and result.terms.size <= width
   claim every i in 0..width {
     sum_of(result.terms, unit(i), width) == columns[i] & ones(width)
   }

@@ -49,3 +49,11 @@ test "a function takes the narrowest type, and masks a left shift if the word is
 }
 
 expect identity(1).to_program().to_c("f") == "uint8_t f(uint8_t x) \{\n  return x;\n}"
+
+test "the instruction count is the number of operators in the text" (program: Program) {
+  text = "{program}"
+
+  // A rotation is written as two shifts and a `|`, and counts as one.
+  shifts = text.count("<<") + text.count(">>") - text.count("|")
+  expect program.instruction_count() == shifts + text.count("&") + text.count("^")
+}
