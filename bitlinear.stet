@@ -15,7 +15,7 @@ import ./core/terms
 import ./core/words { every_bit, fits, ones, unit }
 
 part steps, powers, inverses, inputs, programs, factors, routes
-part proofs/maps, proofs/inputs, proofs/programs
+part proofs/maps, proofs/inputs, proofs/programs, proofs/factors
 
 // The number of bits in a word, from 1 to 64. A word is kept in the low bits of a u64.
 pub type Width = words.Width

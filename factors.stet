@@ -1,13 +1,22 @@
-// Looks for a way to write a map as a chain of xorshifts, such as `x ^= (x << 7) & mask`. Nothing
-// here is proved, since `to_program` checks whatever it proposes.
+// Looks for a way to write a map as a chain of xorshifts, such as `x ^= (x << 7) & mask`. The
+// search is only proved not to panic, since `to_program` checks whatever it proposes.
 part of bitlinear
 
 // These bound the search, and so only affect how short a program is.
 const beam_size = 4
 const max_xorshifts = 8
 
-// The mask has only bits that the shift can set.
 type Xorshift { is_left: Bool, distance: Distance, mask: u64 } where distance > 0
+  claim is_reachable(@mask, @is_left, @distance)
+
+// Whether the mask has only bits that the shift can set.
+spec fn is_reachable(mask: u64, is_left: Bool, distance: Int) -> Bool {
+  every bit in 0..64 {
+    if has_bit(mask, bit) {
+      if is_left { bit >= distance } else { bit + distance < 64 }
+    }
+  }
+}
 
 // A map that does the xorshifts of `before`, then `middle`, and then those of `after`.
 type Factoring { before: List<Xorshift>, middle: LinearMap, after: List<Xorshift> }
@@ -23,9 +32,13 @@ fn factored(map: LinearMap) -> List<List<Operation>> {
 
 // Takes xorshifts off either end, for as long as that leaves a simpler matrix.
 fn factorings(map: LinearMap) -> List<Factoring> {
+  claim if map.is_one_to_one() { all_invertible(result) }
+
   var beam: List<Factoring> = [Factoring { before: [], middle: map, after: [] }]
   var found = copy beam
   for _ in 0..max_xorshifts {
+    invariant if map.is_one_to_one() { all_invertible(beam) and all_invertible(found) }
+
     var next = List<Factoring>()
     for factoring in beam { factoring.peel(edit next) }
     found.extend(next)
@@ -37,15 +50,19 @@ fn factorings(map: LinearMap) -> List<Factoring> {
 
 // Offers the beam each way to take one more xorshift out of the middle.
 fn Factoring.peel(self, edit beam: List<Factoring>) {
+  claim if @middle.is_one_to_one() and all_invertible(old beam) { all_invertible(beam) }
+
   limit = clutter(@middle)
   for xorshift in likely_xorshifts(@middle) {
     undo = xorshift_map(xorshift.undoing(@middle.width), @middle.width)
     without_first = undo.then(@middle)
+    proof chain_is_one_to_one(without_first, undo, @middle)
     if clutter(without_first) < limit {
       offer(edit beam, Factoring { ..self, before: @before + [xorshift], middle: without_first })
     }
 
     without_last = @middle.then(undo)
+    proof chain_is_one_to_one(without_last, @middle, undo)
     if clutter(without_last) < limit {
       offer(edit beam, Factoring { ..self, middle: without_last, after: [xorshift] + @after })
     }
@@ -54,6 +71,10 @@ fn Factoring.peel(self, edit beam: List<Factoring>) {
 
 // Keeps the factorings whose middles are simplest.
 fn offer(edit beam: List<Factoring>, take factoring: Factoring) {
+  claim if (old factoring).middle.is_one_to_one() and all_invertible(old beam) {
+    all_invertible(beam)
+  }
+
   if beam.any(kept => kept.middle == factoring.middle) { return }
   score = clutter(factoring.middle)
   beam.insert(beam.partition_point(kept => clutter(kept.middle) <= score), factoring)
@@ -109,17 +130,29 @@ fn Xorshift.undoing(self, width: Width) -> List<Xorshift> {
     powers.push(power)
     mask = power.term().value(power.mask, width)
     if mask == 0 { return powers }
+    proof mask_runs_out(power, width)
     power = Xorshift { ..power, distance: 2 * power.distance, mask }
   }
 }
 
 fn xorshift_map(xorshifts: [Xorshift], width: Width) -> LinearMap {
+  claim result.width == width and result.is_one_to_one()
+
   var map = identity(width)
-  for xorshift in xorshifts { map = map.add(map.then_term(xorshift.term())) }
+  for xorshift in xorshifts {
+    invariant map.width == width and map.is_one_to_one()
+
+    spec before = map
+    map = map.add(map.then_term(xorshift.term()))
+    proof xorshift_is_one_to_one(map, before, xorshift)
+  }
+
   map
 }
 
 fn Factoring.inverse(self) -> Factoring {
+  proved require @middle.is_one_to_one()
+
   Factoring {
     before: @after.reversed().flat_map(xorshift => xorshift.undoing(@middle.width)),
     middle: @middle.inverse() catch _ { panic("a factor of an invertible map is invertible") },

@@ -23,6 +23,9 @@ Program is Shown {
 // Operations that reproduce the map. They're the fewest that a short search finds, which may not be
 // the fewest there are. Equal maps give the same program, however they were built.
 pub fn LinearMap.to_program(self) -> Program {
+  // The count would only overflow past 2^63 instructions.
+  claim never panics except [c_code.instruction_count]
+  claim terminates
   claim result.reproduces(self)
   claim result.instruction_count() <= 3 * @width
 

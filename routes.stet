@@ -1,10 +1,13 @@
 // Looks for a way to rearrange bits in a few stages, each of which moves some of them by one power
-// of two, as Morton codes and bit reversals do. Nothing here is proved, since `to_program` checks
-// whatever it proposes.
+// of two, as Morton codes and bit reversals do. The search is only proved not to panic, since
+// `to_program` checks whatever it proposes.
 part of bitlinear
 
 // A bit that's on its way to its place in the output.
-type Traveler { position: Int, destination: Int }
+type Traveler { position: Bit, destination: Bit }
+
+// How far a stage moves the bits that it moves.
+type Stride = Int where 1 <= it <= 32
 
 // Each stage settles one binary digit, either of the distance that a bit has left to go or of its
 // position. The first suits spreading and packing, and the second suits reversing and swapping.
@@ -22,7 +25,7 @@ fn routed(map: LinearMap) -> List<List<Operation>> {
   // A stage drops the bits that it doesn't carry, so without any stages they'd all be kept.
   if travelers.all(traveler => traveler.position == traveler.destination) { return [] }
 
-  strides = [1, 2, 4, 8, 16, 32]
+  strides: List<Stride> = [1, 2, 4, 8, 16, 32]
   var proposals = List<List<Operation>>()
   for routing in Routing.all {
     if route(travelers, routing, strides, map.width) is some(stages) { proposals.push(stages) }
@@ -35,7 +38,7 @@ fn routed(map: LinearMap) -> List<List<Operation>> {
 }
 
 // Returns none if two bits would land on one position, or one would leave the word.
-fn route(start: [Traveler], routing: Routing, strides: [Int], width: Width) -> List<Operation>? {
+fn route(start: [Traveler], routing: Routing, strides: [Stride], width: Width) -> List<Operation>? {
   var travelers = copy start, stages = List<Operation>()
   for stride in strides {
     var stage = matrix.zero, taken: u64 = 0, has_moved = false
@@ -54,7 +57,7 @@ fn route(start: [Traveler], routing: Routing, strides: [Int], width: Width) -> L
   stages
 }
 
-fn Traveler.next_position(self, routing: Routing, stride: Int) -> Int {
+fn Traveler.next_position(self, routing: Routing, stride: Stride) -> Bit {
   distance = @destination - @position
   match routing {
     :by_distance => @position + distance.sign() * (distance.abs() & stride)
