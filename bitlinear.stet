@@ -51,6 +51,7 @@ LinearMap is Shown {
 
 // The map that leaves every word as it is.
 pub fn identity(width: Width) -> LinearMap {
+  claim never panics
   claim result.width == width
   claim every word: u64 {
     if fits(word, width) { result.output(word) == word }
@@ -66,6 +67,7 @@ pub fn identity(width: Width) -> LinearMap {
 pub fn from_columns(columns: [u64], constant: u64 = 0) -> LinearMap {
   require 1 <= columns.size <= 64
   require fits(constant, columns.size), every column in columns { fits(column, columns.size) }
+  claim never panics
   claim result.width == columns.size
   claim result.output(0) == constant
   claim every i, column in columns { result.output(unit(i)) == column ^ constant } by {
@@ -79,6 +81,7 @@ pub fn from_columns(columns: [u64], constant: u64 = 0) -> LinearMap {
 
 // The matrix's columns, as `from_columns` takes them.
 pub fn LinearMap.columns(self) -> List<u64> {
+  claim never panics
   claim result.size == @width
   claim every i, column in result { @output(unit(i)) == column ^ @constant } by {
     matrix.image_of_unit(@matrix, i, 64)
@@ -90,6 +93,7 @@ pub fn LinearMap.columns(self) -> List<u64> {
 // The output for a word.
 pub fn LinearMap.apply(self, word: u64) -> u64 {
   require fits(word, @width)
+  claim never panics
   claim result == @output(word)
   claim fits(result, @width) by { output_fits(self, word) }
 
@@ -103,6 +107,7 @@ pub spec fn LinearMap.output(self, word: u64) -> u64 { image(@matrix, word) ^ @c
 // and of its bit of the constant.
 pub fn LinearMap.depends_on(self, output_bit: Bit) -> u64 {
   require output_bit < @width
+  claim never panics
   claim every input_bit in 0..64 {
     every word: u64 {
       has_bit(result, input_bit)
@@ -119,6 +124,7 @@ pub fn LinearMap.depends_on(self, output_bit: Bit) -> u64 {
 // The map whose output is the exclusive-or of the two maps' outputs.
 pub fn LinearMap.add(self, other: LinearMap) -> LinearMap {
   require other.width == @width
+  claim never panics
   claim result.width == @width
   claim every word: u64 { result.output(word) == @output(word) ^ other.output(word) } by {
     matrix.image_by_sum(result.matrix, @matrix, other.matrix, word, 64)
@@ -135,6 +141,7 @@ pub fn LinearMap.add(self, other: LinearMap) -> LinearMap {
 // The map that applies this one first, and then the next.
 pub fn LinearMap.then(self, next: LinearMap) -> LinearMap {
   require next.width == @width
+  claim never panics
   claim result.width == @width
   claim every word: u64 { result.output(word) == next.output(@output(word)) } by {
     matrix.image_by_product(result.matrix, next.matrix, @matrix, word, 64)

@@ -52,6 +52,7 @@ pub fn LinearMap.inputs_for(self, output: u64) -> Inputs? {
 
 // How many words there are.
 pub fn Inputs.count(self) -> i128 {
+  claim never panics
   claim result == 1 << @dimension
 
   i128(1) << @dimension
@@ -60,6 +61,7 @@ pub fn Inputs.count(self) -> i128 {
 // The words whose exclusive-ors are the differences between the inputs. The bits of an index pick
 // the ones to add to `first`.
 pub fn Inputs.basis(self) -> List<u64> {
+  claim never panics
   claim result.size == @dimension
   claim every index: u64 {
     if fits(index, @dimension) { @get(index) == @first ^ combination(result, index) }
@@ -72,6 +74,7 @@ pub fn Inputs.basis(self) -> List<u64> {
 
 // Counts from 0 through the words, from the smallest up. Returns none past the last.
 pub fn Inputs.get(self, index: u64) -> u64? {
+  claim never panics
   claim (result is not none) == (index < 1 << @dimension)
   claim if result is some(word) { @holds(word) and @index(word) == index } by {
     if fits(index, @dimension) { index_of_item(self, index) }
@@ -94,6 +97,7 @@ pub proof fn inputs_come_smallest_first(inputs: Inputs, earlier: u64, later: u64
 
 // Returns the index at which `get` has the word, or none if it isn't one of these.
 pub fn Inputs.index_of(self, word: u64) -> u64? {
+  claim never panics
   claim (result is not none) == @holds(word)
   claim if result is some(index) { @get(index) == word }
 
@@ -103,6 +107,7 @@ pub fn Inputs.index_of(self, word: u64) -> u64? {
 }
 
 pub fn Inputs.has(self, word: u64) -> Bool {
+  claim never panics
   claim result == @holds(word)
 
   @index_of(word) is not none
@@ -110,6 +115,7 @@ pub fn Inputs.has(self, word: u64) -> Bool {
 
 // Goes through the words for a `for` loop, from the smallest up.
 pub fn Inputs.iter(self) -> InputsIterator {
+  claim never panics
   claim result.remaining().size == @count()
   claim every index, word in result.remaining() { @get(u64(index)) == word }
 
@@ -121,6 +127,7 @@ pub type InputsIterator { inputs: Inputs, index: u64? }
 
 pub InputsIterator is Iterator {
   fn next(edit self) -> u64? {
+    claim never panics
     claim if result is some(word) {
       (old self).remaining() == [word] + @remaining()
     } else {

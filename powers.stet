@@ -3,6 +3,7 @@ part of bitlinear
 
 // The map that applies this one that many times. The power 0 is the identity.
 pub fn LinearMap.power(self, exponent: u64) -> LinearMap {
+  claim never panics
   claim result.is_power(self, exponent)
 
   @big_power(big.Nat.from_u64(exponent))

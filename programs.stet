@@ -65,6 +65,7 @@ fn Program.size(self) -> (Int, Int) { (@instruction_count(), @operations.size) }
 
 // The map that the operations come to.
 pub fn Program.to_map(self) -> LinearMap {
+  claim never panics
   claim @reproduces(result)
 
   var map = identity(@width)
@@ -103,6 +104,7 @@ fn LinearMap.then_operation(self, operation: Operation) -> LinearMap {
 // Does the operations to a word.
 pub fn Program.run(self, word: u64) -> u64 {
   require fits(word, @width)
+  claim never panics
   claim result == @output(word)
 
   var value = word

@@ -4,6 +4,7 @@ part of bitlinear
 
 // Then `x <<= distance`, which drops the bits that pass the width.
 pub fn LinearMap.shift_left(self, distance: Distance) -> LinearMap {
+  claim never panics
   claim result.width == @width
   claim every word: u64 {
     result.output(word) == (@output(word) <<% distance) & ones(@width)
@@ -17,6 +18,7 @@ pub fn LinearMap.shift_left(self, distance: Distance) -> LinearMap {
 
 // Then `x >>= distance`, which fills with zeros.
 pub fn LinearMap.shift_right(self, distance: Distance) -> LinearMap {
+  claim never panics
   claim result.width == @width
   claim every word: u64 { result.output(word) == @output(word) >> distance } by {
     output_fits(self, word)
@@ -28,6 +30,7 @@ pub fn LinearMap.shift_right(self, distance: Distance) -> LinearMap {
 
 // Then moves each bit up, and those that pass the width come back in at the bottom.
 pub fn LinearMap.rotate_left(self, distance: Distance) -> LinearMap {
+  claim never panics
   claim result.width == @width
   claim every word: u64 {
     every bit in 0..@width {
@@ -42,6 +45,7 @@ pub fn LinearMap.rotate_left(self, distance: Distance) -> LinearMap {
 
 // Then moves each bit down, and those that pass bit 0 come back in at the top.
 pub fn LinearMap.rotate_right(self, distance: Distance) -> LinearMap {
+  claim never panics
   claim result.width == @width
   claim every word: u64 {
     every bit in 0..@width {
@@ -54,6 +58,7 @@ pub fn LinearMap.rotate_right(self, distance: Distance) -> LinearMap {
 
 // Then `x &= mask`. The mask's bits beyond the width make no difference.
 pub fn LinearMap.mask(self, mask: u64) -> LinearMap {
+  claim never panics
   claim result.width == @width
   claim every word: u64 { result.output(word) == @output(word) & mask } by {
     output_fits(self, word)
@@ -66,6 +71,7 @@ pub fn LinearMap.mask(self, mask: u64) -> LinearMap {
 // Then `x ^= constant`.
 pub fn LinearMap.xor_constant(self, constant: u64) -> LinearMap {
   require fits(constant, @width)
+  claim never panics
   claim result.width == @width
   claim every word: u64 { result.output(word) == @output(word) ^ constant }
 
@@ -74,6 +80,7 @@ pub fn LinearMap.xor_constant(self, constant: u64) -> LinearMap {
 
 // Then `x ^= (x << distance) & mask`.
 pub fn LinearMap.xor_shift_left(self, distance: Distance, mask: u64 = every_bit) -> LinearMap {
+  claim never panics
   claim result.width == @width
   claim every word: u64 {
     result.output(word) == @output(word) ^ ((@output(word) <<% distance) & ones(@width) & mask)
@@ -84,6 +91,7 @@ pub fn LinearMap.xor_shift_left(self, distance: Distance, mask: u64 = every_bit)
 
 // Then `x ^= (x >> distance) & mask`.
 pub fn LinearMap.xor_shift_right(self, distance: Distance, mask: u64 = every_bit) -> LinearMap {
+  claim never panics
   claim result.width == @width
   claim every word: u64 {
     result.output(word) == @output(word) ^ ((@output(word) >> distance) & mask)
