@@ -40,7 +40,7 @@ test "a program turns back into its map" (sample: Sample) {
 }
 
 test "the identity needs no operations" {
-  expect identity(each(1, 64)).to_program().operations == []
+  expect identity(each(1..=64)).to_program().operations == []
 }
 
 test "a generator's three xorshifts are found from its matrix" {
