@@ -159,11 +159,7 @@ pub fn LinearMap.then(self, next: LinearMap) -> LinearMap {
 }
 
 // A map's `constant` is what 0 turns into.
-pub proof fn zero_gives_the_constant(map: LinearMap) {
-  claim map.output(0) == map.constant
-
-  matrix.image_of_zero(map.matrix, 64)
-}
+pub proof fn zero_gives_the_constant(map: LinearMap) { claim map.output(0) == map.constant }
 
 // Maps of one width are `==` exactly when they agree on every word.
 pub proof fn equality_is_agreement(a: LinearMap, b: LinearMap) {

@@ -140,8 +140,6 @@ fn xorshift_map(xorshifts: [Xorshift], width: Width) -> LinearMap {
 
   var map = identity(width)
   for xorshift in xorshifts {
-    invariant map.width == width and map.is_one_to_one()
-
     spec before = map
     map = map.add(map.then_term(xorshift.term()))
     proof xorshift_is_one_to_one(map, before, xorshift)

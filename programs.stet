@@ -34,6 +34,8 @@ pub fn LinearMap.to_program(self) -> Program {
   for proposal in factored(linear_part) + routed(linear_part) {
     // A proposal is only taken once it has been turned back into this very map.
     invariant best.reproduces(self)
+
+    // The plain operation is within the limit, and only a shorter program replaces it.
     invariant best.instruction_count() <= 3 * @width
 
     program = Program { width: @width, operations: with_constant(proposal, @constant, @width) }

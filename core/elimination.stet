@@ -39,6 +39,8 @@ pub fn reduce(columns: Matrix, width: Width) -> Reduction {
   for bit in 0..width {
     // The fields are right for the input bits that have been taken in.
     invariant reduction.covers(columns, width, bit)
+
+    // A lost bit is the top bit of its column of the kernel, and no later step uses it.
     invariant reduction.is_ordered()
 
     // Each of those bits added a pivot or a column of the kernel, and no pivot is ever missed

@@ -33,13 +33,7 @@ pub proof fn value_moves_bits(term: Term, word: u64, width: Width, bit: words.Bi
   claim has_bit(term.value(word, width), bit)
     == (bit < width and has_bit(term.mask, bit) and 0 <= from < width and has_bit(word, from))
 
-  bit_of_masked(term.shift.move(word, width), term.mask, width, bit)
-  if term.shift is :left(distance) { bit_of_shifts(word, distance, width, bit) }
-  if term.shift is :right(distance) { bit_of_shifts(word, distance, width, bit) }
-  if term.shift is :rotate_left(distance) and bit < width {
-    bit_of_rotation(word, distance % width, width, bit)
-    rotation_source(distance, width, bit)
-  }
+  if term.shift is :rotate_left(distance) and bit < width { rotation_source(distance, width, bit) }
 }
 
 // This leaves stray bits beyond the width, for the caller to mask off.

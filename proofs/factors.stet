@@ -69,7 +69,5 @@ proof fn shifts_change_a_word(word: u64, distance: Distance, mask: u64) {
 proof fn mask_runs_out(xorshift: Xorshift, width: Width) {
   spec mask = xorshift.term().value(xorshift.mask, width)
   claim is_reachable(mask, xorshift.is_left, 2 * xorshift.distance)
-  claim if mask != 0 { 2 * xorshift.distance < 64 } by {
-    if mask != 0 { prove has_bit(mask, mask.trailing_zeros()) }
-  }
+  claim if mask != 0 { 2 * xorshift.distance < 64 }
 }

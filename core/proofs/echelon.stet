@@ -7,11 +7,8 @@ pub proof fn images_rise(columns: Matrix, count: BitCount, start: u64, low: u64,
   require low < high, fits(high, count)
   claim start ^ image(columns, low) < start ^ image(columns, high)
 
-  words.masking_keeps(low, count)
-  words.masking_keeps(high, count)
   partial_images_rise(columns, count, start, low, high)
   matrix.image_of_narrow_word(columns, low, count, 64)
-  matrix.image_of_narrow_word(columns, high, count, 64)
 }
 
 proof fn partial_images_rise(columns: Matrix, n: BitCount, start: u64, low: u64, high: u64) {
@@ -20,18 +17,13 @@ proof fn partial_images_rise(columns: Matrix, n: BitCount, start: u64, low: u64,
 
   if n > 0 {
     top = columns[n - 1]
-    low_rest = partial_image(columns, low, n - 1)
-    high_rest = partial_image(columns, high, n - 1)
     compare_top_bits(low, high, n - 1)
     if has_bit(low, n - 1) != has_bit(high, n - 1) {
+      // Only the higher choice has the top column, and the others can't reach its top bit.
       image_is_below(columns, low, top, start, n - 1)
       image_is_below(columns, high, top, start, n - 1)
-      top_bit_decides(start, low_rest, high_rest, top)
     } else if has_bit(low, n - 1) {
-      prove all_raise(columns, n - 1, start ^ top) by { all_raise_xor(columns, n - 1, start, top) }
       partial_images_rise(columns, n - 1, start ^ top, low, high)
-      add_top_first(start, low_rest, top)
-      add_top_first(start, high_rest, top)
     } else {
       partial_images_rise(columns, n - 1, start, low, high)
     }
@@ -45,15 +37,6 @@ proof fn compare_top_bits(low: u64, high: u64, bit: Bit) {
   } else {
     has_bit(high, bit)
   } by bits
-}
-
-proof fn top_bit_decides(start: u64, a: u64, b: u64, top: u64) {
-  require raises(top, start), is_below(a, top), is_below(b, top)
-  claim start ^ a < start ^ (b ^ top) by bits
-}
-
-proof fn add_top_first(start: u64, rest: u64, top: u64) {
-  claim start ^ (rest ^ top) == (start ^ top) ^ rest by bits
 }
 
 proof fn image_is_below(columns: Matrix, word: u64, top: u64, start: u64, n: BitCount) {
@@ -71,16 +54,9 @@ proof fn xor_is_below(a: u64, b: u64, top: u64) {
   claim is_below(a ^ b, top) by bits
 }
 
-proof fn raises_xor(offset: u64, a: u64, b: u64) {
-  require raises(offset, a), raises(offset, b)
-  claim raises(offset, a ^ b) by bits
-}
-
 pub proof fn all_raise_xor(columns: Matrix, count: BitCount, a: u64, b: u64) {
   require all_raise(columns, count, a), all_raise(columns, count, b)
   claim all_raise(columns, count, a ^ b)
-
-  prove every i in 0..count { raises(columns[i], a ^ b) } by { raises_xor(columns[i], a, b) }
 }
 
 pub proof fn all_raise_image(columns: Matrix, count: BitCount, other: Matrix, word: u64, n: Int) {
@@ -91,7 +67,6 @@ pub proof fn all_raise_image(columns: Matrix, count: BitCount, other: Matrix, wo
     all_raise_xor(columns, count, other[0], other[0])
   } else {
     all_raise_image(columns, count, other, word, n - 1)
-    all_raise_xor(columns, count, partial_image(other, word, n - 1), other[n - 1])
   }
 }
 

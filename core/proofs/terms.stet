@@ -24,6 +24,7 @@ proof fn rotation_of_xor(a: u64, b: u64, distance: Distance, width: Width) {
   require distance < width
   claim rotated(a ^ b, distance, width) == rotated(a, distance, width) ^ rotated(b, distance, width)
 
+  // A rotation is the exclusive-or of two shifts, and each of those is linear.
   if distance > 0 {
     low_a = a & ones(width)
     low_b = b & ones(width)
@@ -88,27 +89,10 @@ proof fn rotation_moves_bit(word: u64, distance: Distance, width: Width, bit: wo
   ) == has_bit(word, bit) by bits
 }
 
-proof fn bit_of_rotation(word: u64, distance: Distance, width: Width, bit: words.Bit) {
-  require distance < width, bit < width
-  claim has_bit(rotated(word, distance, width), bit)
-    == has_bit(word, if bit >= distance { bit - distance } else { bit + width - distance })
-}
-
 proof fn rotation_source(distance: Distance, width: Width, bit: words.Bit) {
   require bit < width
 
   spec rest = distance % width
   claim (bit - distance).floor_mod(width)
     == if bit >= rest { bit - rest } else { bit + width - rest }
-}
-
-proof fn bit_of_masked(word: u64, mask: u64, width: Width, bit: words.Bit) {
-  claim has_bit(word & (mask & ones(width)), bit)
-    == (bit < width and has_bit(mask, bit) and has_bit(word, bit))
-}
-
-proof fn bit_of_shifts(word: u64, distance: Distance, width: Width, bit: words.Bit) {
-  require fits(word, width)
-  claim has_bit(word <<% distance, bit) == (bit >= distance and has_bit(word, bit - distance))
-  claim has_bit(word >> distance, bit) == (bit + distance < width and has_bit(word, bit + distance))
 }

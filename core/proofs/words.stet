@@ -71,6 +71,8 @@ pub proof fn same_low_bits(low: u64, word: u64, width: BitCount, n: BitCount) {
 
   if n > 0 {
     same_low_bits(low, word, width, n - 1)
+
+    // The lower bits agree by induction, and this one by the `require`.
     same_next_bit(low, word & ones(width), n - 1)
   }
 }
