@@ -116,7 +116,11 @@ pub fn Program.run(self, word: u64) -> u64 {
 }
 
 // How many shifts, rotations, masks and exclusive-ors the program's text has.
-pub fn Program.instruction_count(self) -> Int { c_code.instruction_count(@operations, @width) }
+pub fn Program.instruction_count(self) -> Int {
+  claim never panics except [c_code.instruction_count]
+
+  c_code.instruction_count(@operations, @width)
+}
 
 // A C function with this name, which needs <stdint.h>. Its argument has to fit the width.
 pub fn Program.to_c(self, name: Str) -> Text {
