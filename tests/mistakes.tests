@@ -1,5 +1,5 @@
 // A caller's mistake has to stop the call. Cutting a word to fit would give a wrong answer quietly.
-import bitlinear { from_columns, identity }
+import bitlinear { Operation, Term, from_columns, identity }
 import sim
 import tasks
 
@@ -11,6 +11,8 @@ type Mistake =
   | wide_last_column
   | wide_constant_for_columns
   | wide_program_input
+  | wide_operation_input
+  | wide_term_input
   | no_columns
   | too_many_columns
   | missing_bit
@@ -22,6 +24,7 @@ type Mistake =
 fn make(mistake: Mistake, width: bitlinear.Width) {
   map = identity(width)
   too_wide = u64(1) << width
+  term = Term { shift: :right(1), mask: u64.max_value() }
   match mistake {
     :wide_input => _ = map.apply(too_wide)
     :wide_output => _ = map.inputs_for(too_wide)
@@ -30,6 +33,8 @@ fn make(mistake: Mistake, width: bitlinear.Width) {
     :wide_last_column => _ = from_columns(map.columns()[1..] + [too_wide])
     :wide_constant_for_columns => _ = from_columns(map.columns(), too_wide)
     :wide_program_input => _ = map.to_program().run(too_wide)
+    :wide_operation_input => _ = Operation { terms: [term] }.value(too_wide, width)
+    :wide_term_input => _ = term.value(too_wide, width)
     :no_columns => _ = from_columns(map.columns()[width..])
     :too_many_columns => _ = from_columns(List.filled(64 + width, u64(0)))
     :missing_bit => _ = map.depends_on(width)
