@@ -1,7 +1,8 @@
 // A caller's mistake has to stop the call. Cutting a word to fit would give a wrong answer quietly.
-import bitlinear { Operation, Term, from_columns, identity }
+import bitlinear { Operation, Program, Term, Width, from_columns, identity }
 import sim
 import tasks
+import ./samples { cut }
 
 type Mistake =
   | wide_input
@@ -21,7 +22,7 @@ type Mistake =
   | adding_a_narrower_map
   | composing_with_a_narrower_map
 
-fn make(mistake: Mistake, width: bitlinear.Width) {
+fn make(mistake: Mistake, width: Width) {
   map = identity(width)
   too_wide = u64(1) << width
   term = Term { shift: :right(1), mask: u64.max_value() }
@@ -50,4 +51,42 @@ test "a word, a bit or a map of the wrong width is refused" {
   width = each(1, 63)
   sim.allow_panics(1)
   expect tasks.isolated(() => make(mistake, width)) fails tasks.StopReport { .. }
+}
+
+// Each call that takes a word of some width.
+type Call = apply | inputs_for | xor_constant | column | constant | run | operation | term
+
+fn pass_word(call: Call, word: u64, width: Width, term: Term, operation: Operation) {
+  program = Program { width, operations: [operation] }
+  map = program.to_map()
+  match call {
+    :apply => _ = map.apply(word)
+    :inputs_for => _ = map.inputs_for(word)
+    :xor_constant => _ = map.xor_constant(word)
+    :column => _ = from_columns(map.columns()[1..] + [word])
+    :constant => _ = from_columns(map.columns(), word)
+    :run => _ = program.run(word)
+    :operation => _ = operation.value(word, width)
+    :term => _ = term.value(word, width)
+  }
+}
+
+test "every call takes a word just if it fits the width" (
+  width: Width,
+  number: u64,
+  extra_bit: bitlinear.Bit,
+  term: Term,
+  operation: Operation,
+) {
+  call = each(Call.all)
+  word = cut(number, width) | (u64(1) << extra_bit)
+  sim.allow_panics(1)
+  is_taken = tasks.isolated(() => {
+    pass_word(call, word, width, term, operation)
+    true
+  }) catch tasks.StopReport { .. } {
+    false
+  }
+
+  expect is_taken == (extra_bit < width)
 }
