@@ -95,13 +95,17 @@ pub fn LinearMap.apply(self, word: u64) -> u64 {
   require fits(word, @width)
   claim never panics
   claim result == @output(word)
-  claim fits(result, @width) by { output_fits(self, word) }
+  claim fits(result, @width)
 
   matrix.times(@matrix, word) ^ @constant
 }
 
 // What `apply` returns. The package's claims are written in terms of this.
-pub spec fn LinearMap.output(self, word: u64) -> u64 { image(@matrix, word) ^ @constant }
+pub spec fn LinearMap.output(self, word: u64) -> u64 {
+  claim fits(result, @width) by { matrix.image_fits(@matrix, word, @width) }
+
+  image(@matrix, word) ^ @constant
+}
 
 // A mask of the input bits that an output bit depends on. That bit is the exclusive-or of these
 // and of its bit of the constant.

@@ -128,7 +128,7 @@ fn Xorshift.undoing(self, width: Width) -> List<Xorshift> {
     decreases 64 - power.distance
 
     powers.push(power)
-    mask = power.term().value(power.mask, width)
+    mask = power.term().value(power.mask & ones(width), width)
     if mask == 0 { return powers }
     proof mask_runs_out(power, width)
     power = Xorshift { ..power, distance: 2 * power.distance, mask }

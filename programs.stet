@@ -132,6 +132,8 @@ pub fn Program.to_c(self, name: Str) -> Text {
 
 // What `run` returns.
 pub spec fn Program.output(self, word: u64) -> u64 {
+  require fits(word, @width)
+
   operations.after_all(@operations, word, @width)
 }
 

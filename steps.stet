@@ -9,7 +9,6 @@ pub fn LinearMap.shift_left(self, distance: Distance) -> LinearMap {
   claim every word: u64 {
     result.output(word) == (@output(word) <<% distance) & ones(@width)
   } by {
-    output_fits(self, word)
     terms.simple_terms(@output(word), distance, 0, @width)
   }
 
@@ -21,7 +20,6 @@ pub fn LinearMap.shift_right(self, distance: Distance) -> LinearMap {
   claim never panics
   claim result.width == @width
   claim every word: u64 { result.output(word) == @output(word) >> distance } by {
-    output_fits(self, word)
     terms.simple_terms(@output(word), distance, 0, @width)
   }
 
@@ -61,7 +59,6 @@ pub fn LinearMap.mask(self, mask: u64) -> LinearMap {
   claim never panics
   claim result.width == @width
   claim every word: u64 { result.output(word) == @output(word) & mask } by {
-    output_fits(self, word)
     terms.simple_terms(@output(word), 0, mask, @width)
   }
 
@@ -103,6 +100,7 @@ pub fn LinearMap.xor_shift_right(self, distance: Distance, mask: u64 = every_bit
 fn LinearMap.then_term(self, term: Term) -> LinearMap {
   claim result.width == @width
   claim every word: u64 { result.output(word) == term.value(@output(word), @width) } by {
+    matrix.image_fits(@matrix, word, @width)
     terms.image_after(result.matrix, @matrix, term, @width, word, 64)
     terms.value_of_xor(term, image(@matrix, word), @constant, @width)
   }

@@ -9,7 +9,9 @@ part proofs/operations
 // Replaces a word with the exclusive-or of its terms and the constant.
 pub data Operation { terms: List<Term>, constant: u64 = 0 }
 
+// What the operation turns a word into.
 pub fn Operation.value(self, word: u64, width: Width) -> u64 {
+  require fits(word, width)
   claim result == @output(word, width)
 
   var total: u64 = 0
@@ -68,16 +70,24 @@ fn diagonal_term(distance: Distance, mask: u64, width: Width) -> Term {
 
 // What `value` returns.
 pub spec fn Operation.output(self, word: u64, width: Width) -> u64 {
+  require fits(word, width)
+
   sum_of(@terms, word, width) ^ (@constant & ones(width))
 }
 
 pub spec fn sum_of(terms: [Term], word: u64, width: Width) -> u64 {
+  require fits(word, width)
+  claim fits(result, width)
+
   last = terms.last() else return 0
   sum_of(terms[..terms.size - 1], word, width) ^ last.value(word, width)
 }
 
 // What a word turns into when the operations are done in order.
 pub spec fn after_all(operations: [Operation], word: u64, width: Width) -> u64 {
+  require fits(word, width)
+  claim fits(result, width)
+
   last = operations.last() else return word
   last.output(after_all(operations[..operations.size - 1], word, width), width)
 }

@@ -1,5 +1,5 @@
 // A shifted and masked copy of a word. Every map is an exclusive-or of these and a constant.
-import ./matrix { Matrix, partial_image }
+import ./matrix { Matrix, is_within, partial_image }
 import ./words { Width, fits, if_set, ones }
 
 part proofs/terms
@@ -16,7 +16,10 @@ pub data Term { shift: Shift, mask: u64 }
 // The term that's just the word itself.
 pub fn whole_word(width: Width) -> Term { Term { shift: :left(0), mask: ones(width) } }
 
+// The word after the term's shift and mask.
 pub fn Term.value(self, word: u64, width: Width) -> u64 {
+  require fits(word, width)
+
   @shift.move(word, width) & (@mask & ones(width))
 }
 
@@ -54,6 +57,7 @@ fn rotated(word: u64, distance: Distance, width: Width) -> u64 {
 
 // The matrix that does what this one does, and then takes the term's value.
 pub fn after(columns: Matrix, term: Term, width: Width) -> Matrix {
+  proved require is_within(columns, width)
   claim every i in 0..64 { result[i] == term.value(columns[i], width) }
 
   var moved = columns

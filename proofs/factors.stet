@@ -18,8 +18,6 @@ proof fn chain_is_one_to_one(chain: LinearMap, first: LinearMap, second: LinearM
   require chain.width == first.width, first.width == second.width
   require every word: u64 { chain.output(word) == second.output(first.output(word)) }
   claim if first.is_one_to_one() and second.is_one_to_one() { chain.is_one_to_one() }
-
-  prove every word: u64 { fits(first.output(word), first.width) } by { output_fits(first, word) }
 }
 
 proof fn xorshift_is_one_to_one(map: LinearMap, before: LinearMap, xorshift: Xorshift) {
@@ -40,6 +38,8 @@ proof fn xorshift_is_one_to_one(map: LinearMap, before: LinearMap, xorshift: Xor
 }
 
 proof fn xorshift_loses_nothing(xorshift: Xorshift, a: u64, b: u64, width: Width) {
+  require fits(a, width), fits(b, width)
+
   spec term = xorshift.term()
   claim if a ^ term.value(a, width) == b ^ term.value(b, width) { a == b }
 
@@ -67,7 +67,7 @@ proof fn shifts_change_a_word(word: u64, distance: Distance, mask: u64) {
 
 // A mask that's shifted over itself has only bits that twice the shift can set.
 proof fn mask_runs_out(xorshift: Xorshift, width: Width) {
-  spec mask = xorshift.term().value(xorshift.mask, width)
+  spec mask = xorshift.term().value(xorshift.mask & ones(width), width)
   claim is_reachable(mask, xorshift.is_left, 2 * xorshift.distance)
   claim if mask != 0 { 2 * xorshift.distance < 64 }
 }

@@ -1,12 +1,6 @@
 // Lemmas about whole maps.
 part of bitlinear
 
-proof fn output_fits(map: LinearMap, word: u64) {
-  claim fits(map.output(word), map.width)
-
-  matrix.image_fits(map.matrix, word, map.width)
-}
-
 proof fn repeats_add(map: LinearMap, first: Int, second: Int, word: u64) {
   require first >= 0, second >= 0
   claim map.repeated(second, map.repeated(first, word)) == map.repeated(first + second, word)
@@ -21,7 +15,6 @@ proof fn powers_add(base: LinearMap, a: LinearMap, a_times: Int, b: LinearMap, b
       b.output(a.output(word)) == base.repeated(a_times + b_times, word)
     }
   } by {
-    output_fits(a, word)
     repeats_add(base, a_times, b_times, word)
   }
 }

@@ -61,6 +61,7 @@ proof fn all_diagonals(found: [Term], columns: Matrix, width: Width) {
 }
 
 proof fn sum_of_xor(list: [Term], a: u64, b: u64, width: Width) {
+  require fits(a, width), fits(b, width)
   claim sum_of(list, a ^ b, width) == sum_of(list, a, width) ^ sum_of(list, b, width)
   claim sum_of(list, 0, width) == 0
 

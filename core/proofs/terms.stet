@@ -2,11 +2,13 @@
 part of terms
 
 pub proof fn value_fits(term: Term, word: u64, width: Width) {
+  require fits(word, width)
   claim fits(term.value(word, width), width)
   claim term.value(0, width) == 0
 }
 
 pub proof fn value_of_xor(term: Term, a: u64, b: u64, width: Width) {
+  require fits(a, width), fits(b, width)
   claim term.value(a ^ b, width) == term.value(a, width) ^ term.value(b, width)
 
   if term.shift is :left(distance) { shifts_of_xor(a, b, distance) }
@@ -57,12 +59,14 @@ pub proof fn image_after(
   word: u64,
   n: Int,
 ) {
-  require 0 <= n <= 64, every i in 0..64 { moved[i] == term.value(columns[i], width) }
+  require 0 <= n <= 64, is_within(columns, width)
+  require every i in 0..64 { moved[i] == term.value(columns[i], width) }
   claim partial_image(moved, word, n) == term.value(partial_image(columns, word, n), width)
 
   value_fits(term, 0, width)
   if n > 0 {
     image_after(moved, columns, term, width, word, n - 1)
+    matrix.image_avoids(columns, word, ~ones(width), n - 1)
     value_of_xor(
       term,
       partial_image(columns, word, n - 1),
@@ -73,6 +77,8 @@ pub proof fn image_after(
 }
 
 pub proof fn rotation_moves_bits(word: u64, distance: Distance, width: Width) {
+  require fits(word, width)
+
   spec rotation = Term { shift: :rotate_left(distance), mask: words.every_bit }
   claim every bit in 0..width {
     has_bit(rotation.value(word, width), (bit + distance) % width) == has_bit(word, bit)
