@@ -1,0 +1,56 @@
+import bitlinear { Shape, state_from_columns, state_identity }
+import ./samples { is_set }
+import ./state_samples {
+  SmallShape, StateSample, extreme_shapes, one_bit, random_model, seeded_state, xor,
+}
+
+test "the identity leaves a state alone" (size: SmallShape, seed: u32) {
+  state = seeded_state(size.shape(), seed)
+  expect state_identity(size.shape()).apply(state) == state
+}
+
+test "a state's map agrees with its table of bits" (sample: StateSample, seed: u32) {
+  state = seeded_state(sample.shape(), seed)
+  expect sample.map().apply(state) == sample.model().apply(state)
+}
+
+test "a map of an extreme shape agrees with its table of bits" {
+  model = random_model(each(extreme_shapes), :dense, 1)
+  state = seeded_state(model.shape, 2)
+  expect model.map().apply(state) == model.apply(state)
+  expect model.map().columns() == model.columns
+}
+
+test "a state's map can be rebuilt from its columns" (sample: StateSample) {
+  map = sample.map()
+  expect map.columns() == sample.model().columns and map.constant() == sample.model().constant
+  expect state_from_columns(map.shape, map.columns(), map.constant()) == map
+}
+
+test "maps are equal just if their shapes, columns and constants are" {
+  shape = Shape { words: 2, width: 1 }
+  map = state_identity(shape)
+  expect map == state_from_columns(shape, [[1, 0], [0, 1]], [0, 0])
+  expect map != state_from_columns(shape, [[1, 0], [1, 1]], [0, 0])
+  expect map != state_from_columns(shape, [[1, 0], [0, 1]], [0, 1])
+  expect map != state_identity(Shape { words: 1, width: 2 })
+}
+
+test "an output bit depends on the bits of a state that flip it" (sample: StateSample, at: u16) {
+  (shape, model) = (sample.shape(), sample.model())
+  (word, bit) = (Int(at) % shape.words, Int(at) / shape.words % shape.width)
+  state = seeded_state(shape, at)
+  before = is_set(model.apply(state)[word], bit)
+  var expected = state_samples.zeros(shape)
+  for position in 0..shape.bits() {
+    flip = one_bit(shape, position)
+    if is_set(model.apply(xor(state, flip))[word], bit) != before { expected = xor(expected, flip) }
+  }
+
+  expect sample.map().depends_on(word, bit) == expected
+}
+
+test "a state's map prints with its last word's top bit first" {
+  map = state_from_columns(Shape { words: 2, width: 2 }, [[1, 0], [2, 1], [0, 1], [0, 0]], [0, 2])
+  expect "{map}" == "0000 + 1\n0110 + 0\n0010 + 0\n0001 + 0"
+}

@@ -1,0 +1,59 @@
+// A caller's mistake with a state has to stop the call, as one with a word does.
+import bitlinear { Shape, state_from_columns, state_identity }
+import sim
+import tasks
+
+fn is_stopped(call: fn()) -> Bool {
+  sim.allow_panics(1)
+  tasks.isolated(() => {
+    call()
+    false
+  }) catch tasks.StopReport { .. } {
+    true
+  }
+}
+
+test "a shape outside the limits is refused" {
+  (words, width) = each((17, 64), (17, 61), (32, 33), (25, 41), (33, 1), (1, 65), (0, 8), (8, 0))
+  expect is_stopped(() => _ = state_identity(Shape { words, width }))
+}
+
+const shape = Shape { words: 3, width: 5 }
+
+// Each call that takes a state.
+type Call = apply | column | constant
+
+fn pass_state(call: Call, state: [u64]) {
+  map = state_identity(shape)
+  match call {
+    :apply => _ = map.apply(state)
+    :column => _ = state_from_columns(shape, map.columns()[1..] + [copy state], [0, 0, 0])
+    :constant => _ = state_from_columns(shape, map.columns(), state)
+  }
+}
+
+const misfits: List<List<u64>> = [[], [1, 2], [1, 2, 3, 0], [1, 2, 32], [32, 2, 3], [1, 1 << 63, 3]]
+
+test "every call takes a state just if it fits the shape" {
+  call = each(Call.all)
+  expect not is_stopped(() => pass_state(call, [31, 0, 31]))
+  state = each(misfits)
+  expect is_stopped(() => pass_state(call, state))
+}
+
+type Mistake = too_few_columns | too_many_columns | missing_word | missing_bit
+
+fn make(mistake: Mistake) {
+  map = state_identity(shape)
+  match mistake {
+    :too_few_columns => _ = state_from_columns(shape, map.columns()[1..], [0, 0, 0])
+    :too_many_columns => _ = state_from_columns(shape, map.columns() + [[0, 0, 0]], [0, 0, 0])
+    :missing_word => _ = map.depends_on(3, 0)
+    :missing_bit => _ = map.depends_on(0, 5)
+  }
+}
+
+test "a word, a bit or a map that doesn't go with the shape is refused" {
+  mistake = each(Mistake.all)
+  expect is_stopped(() => make(mistake))
+}
