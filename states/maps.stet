@@ -58,3 +58,25 @@ pub fn StateMap.depends_on(self, output_word: Size, output_bit: Bit) -> List<u64
 
   @shape.cut(wide_matrix.row(@matrix, output_word * @shape.width + output_bit))
 }
+
+// The map whose output is the exclusive-or of the two maps' outputs.
+pub fn StateMap.add(self, other: StateMap) -> StateMap {
+  require other.shape == @shape
+
+  StateMap {
+    shape: @shape,
+    matrix: List.filled_by(@matrix.size, i => @matrix[i].xor(other.matrix[i])),
+    offset: @offset.xor(other.offset),
+  }
+}
+
+// The map that applies this one first, and then the next.
+pub fn StateMap.then(self, next: StateMap) -> StateMap {
+  require next.shape == @shape
+
+  StateMap {
+    shape: @shape,
+    matrix: wide_lookup.product(next.matrix, @matrix),
+    offset: wide_matrix.times(next.matrix, @offset).xor(next.offset),
+  }
+}

@@ -54,3 +54,35 @@ test "a state's map prints with its last word's top bit first" {
   map = state_from_columns(Shape { words: 2, width: 2 }, [[1, 0], [2, 1], [0, 1], [0, 0]], [0, 2])
   expect "{map}" == "0000 + 1\n0110 + 0\n0010 + 0\n0001 + 0"
 }
+
+test "adding and composing maps adds and chains their states" (first: StateSample, seed: u32) {
+  second = StateSample { ..first, seed }
+  (a, b) = (first.model(), second.model())
+  state = seeded_state(first.shape(), seed ^ 1)
+  expect a.map().add(b.map()).apply(state) == xor(a.apply(state), b.apply(state))
+  expect a.map().then(b.map()).apply(state) == b.apply(a.apply(state))
+}
+
+test "maps of an extreme shape are added and composed" {
+  shape = each(extreme_shapes)
+  (a, b) = (random_model(shape, :dense, 1), random_model(shape, :dense, 2))
+  state = seeded_state(shape, 3)
+  expect a.map().add(b.map()).apply(state) == xor(a.apply(state), b.apply(state))
+  expect a.map().then(b.map()).apply(state) == b.apply(a.apply(state))
+}
+
+test "a power equals applying the map to a state that many times" (
+  sample: StateSample,
+  times: u8,
+  seed: u32,
+) {
+  map = sample.map()
+  start = seeded_state(sample.shape(), seed)
+  var expected = copy start
+  for _ in 0..times { expected = map.apply(expected) }
+  expect map.power(times).apply(start) == expected
+}
+
+test "the power 0 of a state's map is the identity" (sample: StateSample) {
+  expect sample.map().power(0) == state_identity(sample.shape())
+}

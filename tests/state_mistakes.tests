@@ -57,3 +57,12 @@ test "a word, a bit or a map that doesn't go with the shape is refused" {
   mistake = each(Mistake.all)
   expect is_stopped(() => make(mistake))
 }
+
+test "maps of different shapes aren't added or composed, even if they have as many bits" {
+  map = state_identity(shape)
+  (words, width) = each((5, 3), (1, 15), (3, 6), (2, 5))
+  other = state_identity(Shape { words, width })
+  (a, b) = each((map, other), (other, map))
+  is_sum = each(true, false)
+  expect is_stopped(() => _ = if is_sum { a.add(b) } else { a.then(b) })
+}
