@@ -1,5 +1,5 @@
 // A caller's mistake with a state has to stop the call, as one with a word does.
-import bitlinear { Shape, state_from_columns, state_identity }
+import bitlinear { Shape, from_words, identity, state_from_columns, state_identity, state_words }
 import sim
 import tasks
 
@@ -41,15 +41,35 @@ test "every call takes a state just if it fits the shape" {
   expect is_stopped(() => pass_state(call, state))
 }
 
-type Mistake = too_few_columns | too_many_columns | missing_word | missing_bit
+type Mistake =
+  | too_few_columns
+  | too_many_columns
+  | missing_word
+  | missing_bit
+  | no_words
+  | too_few_words
+  | too_many_words
+  | word_of_another_shape
+  | adding_a_word_of_another_shape
+  | one_word_map_of_another_width
+  | wide_constant_for_a_word
 
 fn make(mistake: Mistake) {
   map = state_identity(shape)
+  s = state_words(shape)
   match mistake {
     :too_few_columns => _ = state_from_columns(shape, map.columns()[1..], [0, 0, 0])
     :too_many_columns => _ = state_from_columns(shape, map.columns() + [[0, 0, 0]], [0, 0, 0])
     :missing_word => _ = map.depends_on(3, 0)
     :missing_bit => _ = map.depends_on(0, 5)
+    :no_words => _ = from_words(s[3..])
+    :too_few_words => _ = from_words(s[1..])
+    :too_many_words => _ = from_words(s + [s[0]])
+    :word_of_another_shape =>
+      _ = from_words(s[1..] + [state_words(Shape { words: 3, width: 6 })[0]])
+    :adding_a_word_of_another_shape => _ = s[0].add(state_words(Shape { words: 5, width: 3 })[0])
+    :one_word_map_of_another_width => _ = s[0].then(identity(6))
+    :wide_constant_for_a_word => _ = s[0].xor_constant(32)
   }
 }
 
