@@ -53,6 +53,11 @@ type Mistake =
   | adding_a_word_of_another_shape
   | one_word_map_of_another_width
   | wide_constant_for_a_word
+  | recutting_to_more_bits
+  | recutting_to_fewer_bits
+  | recutting_a_word_to_more_bits
+  | recutting_a_word_to_fewer_bits
+  | too_many_bits_for_one_word
 
 fn make(mistake: Mistake) {
   map = state_identity(shape)
@@ -70,6 +75,11 @@ fn make(mistake: Mistake) {
     :adding_a_word_of_another_shape => _ = s[0].add(state_words(Shape { words: 5, width: 3 })[0])
     :one_word_map_of_another_width => _ = s[0].then(identity(6))
     :wide_constant_for_a_word => _ = s[0].xor_constant(32)
+    :recutting_to_more_bits => _ = map.recut(Shape { words: 2, width: 8 })
+    :recutting_to_fewer_bits => _ = map.recut(Shape { words: 2, width: 7 })
+    :recutting_a_word_to_more_bits => _ = identity(14).recut(shape)
+    :recutting_a_word_to_fewer_bits => _ = identity(16).recut(shape)
+    :too_many_bits_for_one_word => _ = state_identity(Shape { words: 5, width: 13 }).to_linear_map()
   }
 }
 
