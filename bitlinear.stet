@@ -13,12 +13,14 @@ import ./core/matrix { Matrix, image, is_within }
 import ./core/operations
 import ./core/terms
 import ./core/vectors { Vector }
+import ./core/wide_elimination
 import ./core/wide_lookup
 import ./core/wide_matrix
 import ./core/words { every_bit, fits, ones, unit }
 
 part steps, powers, inverses, inputs, programs, factors, routes
 part states/shapes, states/maps, states/words, states/powers, states/recuts
+part states/inverses
 part proofs/maps, proofs/inputs, proofs/programs, proofs/factors
 
 // The number of bits in a word, from 1 to 64. A word is kept in the low bits of a u64.

@@ -31,3 +31,12 @@ pub inline fn Vector.xor(self, other: Vector) -> Vector {
   for i in 0..16 { limbs[i] ^= other.limbs[i] }
   Vector { limbs }
 }
+
+// The position of the lowest bit that's set, or none for zero.
+pub fn Vector.lowest(self) -> Position? {
+  for i, limb in @limbs {
+    if limb != 0 { return 64 * i + limb.trailing_zeros() }
+  }
+
+  none
+}

@@ -77,10 +77,11 @@ test "a register with a constant steps and jumps" {
   expect step.big_power(Nat.from_u64(10).pow(30)).apply([1, 2, 3]) == [1, 23, 2]
 }
 
-test "a generator of 1,024 bits jumps by 2^512" {
+test "a generator of 1,024 bits jumps by 2^512, and back" {
   set_time_limit(120s)
   seed = List.filled_by(16, i => u64(i + 1))
   jump = xorshift1024().big_power(two_to_the(512))
   state = jump.apply(seed)
   expect state[0] == 0x3f2928a06e2d4a9f and state[15] == 0xa180fa56a25465e7
+  expect jump.inverse().apply(state) == seed
 }

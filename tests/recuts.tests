@@ -53,6 +53,23 @@ test "a one-word map gives the same answers in any shape" (sample: Sample, word:
   }
 }
 
+test "a one-word map has the same inverse or collision in any shape" (sample: Sample) {
+  (map, from) = (sample.map(), Shape { words: 1, width: sample.width })
+  for to in shapes_of(sample.width) {
+    inverse = map.inverse() catch collision {
+      _ = map.recut(to).inverse() catch other {
+        expect other.first == moved([collision.first], from, to)
+        expect other.second == moved([collision.second], from, to)
+        continue
+      }
+
+      panic("only the recut map has an inverse")
+    }
+
+    expect map.recut(to).inverse() == inverse.recut(to)
+  }
+}
+
 const halves = Shape { words: 2, width: 32 }
 
 test "a xorshift of 64 bits carries from one half into the other" {
