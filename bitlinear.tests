@@ -44,3 +44,11 @@ test "every route that's proposed is right" (width: Width, kept: u64, flips: u8)
     }
   }
 }
+
+test "going through all 2^1024 inputs ends after the largest" {
+  shape = Shape { words: 16, width: 64 }
+  clear = from_words(state_words(shape).map(word => word.mask(0)))
+  inputs = clear.inputs_for(List.filled(16, u64(0))) else panic("it's the only output")
+  largest = List.filled(16, u64.max_value())
+  expect StateInputsIterator { inputs, index: big.Nat.from_limbs(largest) }.list() == [largest]
+}

@@ -1,4 +1,5 @@
 // Numbers of up to 1,024 bits. A state is one of these, however it's cut into words.
+import big
 
 // The position of a bit, where 0 is the lowest.
 pub type Position = Int where 0 <= it < 1024
@@ -39,4 +40,26 @@ pub fn Vector.lowest(self) -> Position? {
   }
 
   none
+}
+
+// The number's lowest 1,024 bits.
+pub fn from_nat(number: big.Nat) -> Vector {
+  digits = number.low_limbs(16)
+  var limbs = zero.limbs
+  for i in 0..16 { limbs[i] = digits[i] }
+  Vector { limbs }
+}
+
+pub fn Vector.to_nat(self) -> big.Nat { big.Nat.from_limbs(@limbs) }
+
+// The vector whose bit i is this one's bit at positions[i].
+pub fn Vector.gather(self, positions: [Position]) -> Vector {
+  require positions.size <= 1024
+
+  var gathered = zero
+  for i, position in positions {
+    if @has(position) { gathered.set(i) }
+  }
+
+  gathered
 }

@@ -13,7 +13,7 @@ StateMap is Shown {
   fn text(self) -> Text {
     var lines = List<Text>()
     for position in reverse 0..@shape.bits() {
-      row = big.Nat.from_limbs(wide_matrix.row(@matrix, position).limbs)
+      row = wide_matrix.row(@matrix, position).to_nat()
       lines.push("{row.to_radix(2).pad_start(@shape.bits(), '0')} + {Int(@offset.has(position))}")
     }
 

@@ -1,4 +1,5 @@
 // How the bits are cut into words never changes an answer.
+import big { Nat }
 import bitlinear { Shape, from_words, identity, state_words }
 import ./generators { small_register, xoroshiro128 }
 import ./samples { Sample, cut, is_set }
@@ -67,6 +68,21 @@ test "a one-word map has the same inverse or collision in any shape" (sample: Sa
     }
 
     expect map.recut(to).inverse() == inverse.recut(to)
+  }
+}
+
+test "a one-word map has the same inputs in any shape" (sample: Sample, word: u64) {
+  (map, from) = (sample.map(), Shape { words: 1, width: sample.width })
+  input = cut(word, sample.width)
+  inputs = map.inputs_for(map.apply(input)) else panic("the word is an input")
+  index = Nat.from_u64(inputs.index_of(input) else panic("the word is an input"))
+  for to in shapes_of(sample.width) {
+    other = map.recut(to)
+    expect (other.inputs_for(moved([input], from, to)) is none) == (map.inputs_for(input) is none)
+    states = other.inputs_for(moved([map.apply(input)], from, to)) else panic("it has inputs")
+    expect states.first() == moved([inputs.first], from, to)
+    expect states.basis() == inputs.basis().map(offset => moved([offset], from, to))
+    expect states.get(index) == moved([input], from, to)
   }
 }
 

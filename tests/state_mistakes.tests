@@ -21,12 +21,13 @@ test "a shape outside the limits is refused" {
 const shape = Shape { words: 3, width: 5 }
 
 // Each call that takes a state.
-type Call = apply | column | constant
+type Call = apply | inputs_for | column | constant
 
 fn pass_state(call: Call, state: [u64]) {
   map = state_identity(shape)
   match call {
     :apply => _ = map.apply(state)
+    :inputs_for => _ = map.inputs_for(state)
     :column => _ = state_from_columns(shape, map.columns()[1..] + [copy state], [0, 0, 0])
     :constant => _ = state_from_columns(shape, map.columns(), state)
   }
@@ -39,6 +40,13 @@ test "every call takes a state just if it fits the shape" {
   expect not is_stopped(() => pass_state(call, [31, 0, 31]))
   state = each(misfits)
   expect is_stopped(() => pass_state(call, state))
+}
+
+test "a search among the inputs just doesn't find a state that doesn't fit" {
+  clear = from_words(state_words(shape).map(word => word.mask(0)))
+  inputs = clear.inputs_for([0, 0, 0]) else panic("it's the only output")
+  state = each(misfits)
+  expect inputs.has([31, 0, 31]) and not inputs.has(state) and inputs.index_of(state) is none
 }
 
 type Mistake =
