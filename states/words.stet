@@ -39,6 +39,11 @@ pub fn from_words(list: [StateWord]) -> StateMap {
   }
 }
 
+// A word that's the same for every state.
+fn constant_word(shape: Shape, constant: u64) -> StateWord {
+  StateWord { shape, columns: List.filled(shape.bits(), u64(0)), constant }
+}
+
 // The exclusive-or of two words.
 pub fn StateWord.add(self, other: StateWord) -> StateWord {
   require other.shape == @shape
@@ -58,6 +63,15 @@ pub fn StateWord.then(self, map: LinearMap) -> StateWord {
     shape: @shape,
     columns: @columns.map(column => matrix.times(map.matrix, column)),
     constant: map.apply(@constant),
+  }
+}
+
+// The same for a single term, which is many times as fast as making a map of it.
+fn StateWord.then_term(self, term: Term) -> StateWord {
+  StateWord {
+    shape: @shape,
+    columns: @columns.map(column => term.value(column, @shape.width)),
+    constant: term.value(@constant, @shape.width),
   }
 }
 

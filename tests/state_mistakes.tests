@@ -1,5 +1,8 @@
 // A caller's mistake with a state has to stop the call, as one with a word does.
-import bitlinear { Shape, from_words, identity, state_from_columns, state_identity, state_words }
+import bitlinear {
+  Operand, Shape, StateOperation, StateProgram, Term, Variable, from_words, identity,
+  state_from_columns, state_identity, state_words,
+}
 import sim
 import tasks
 
@@ -21,7 +24,7 @@ test "a shape outside the limits is refused" {
 const shape = Shape { words: 3, width: 5 }
 
 // Each call that takes a state.
-type Call = apply | inputs_for | column | constant
+type Call = apply | inputs_for | column | constant | run
 
 fn pass_state(call: Call, state: [u64]) {
   map = state_identity(shape)
@@ -30,6 +33,7 @@ fn pass_state(call: Call, state: [u64]) {
     :inputs_for => _ = map.inputs_for(state)
     :column => _ = state_from_columns(shape, map.columns()[1..] + [copy state], [0, 0, 0])
     :constant => _ = state_from_columns(shape, map.columns(), state)
+    :run => _ = StateProgram { shape, operations: [] }.run(state)
   }
 }
 
@@ -103,4 +107,24 @@ test "maps of different shapes aren't added or composed, even if they have as ma
   (a, b) = each((map, other), (other, map))
   is_sum = each(true, false)
   expect is_stopped(() => _ = if is_sum { a.add(b) } else { a.then(b) })
+}
+
+type Use = run | to_map | count
+
+test "a program that names a word or a temporary that doesn't exist is refused" {
+  missing = each(Variable.word(3), Variable.temporary(1))
+  (target, source) = each((missing, Variable.word(0)), (Variable.word(0), missing))
+  operands: List<Operand> = [Operand { source, term: Term { shift: :left(1), mask: 31 } }]
+  program = StateProgram {
+    shape,
+    temporaries: 1,
+    operations: [StateOperation { target, operands }],
+  }
+
+  use = each(Use.all)
+  expect is_stopped(() => match use {
+    :run => _ = program.run([1, 2, 3])
+    :to_map => _ = program.to_map()
+    :count => _ = program.instruction_count()
+  })
 }
