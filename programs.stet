@@ -124,7 +124,7 @@ pub fn Program.instruction_count(self) -> Int {
 
 // A C function with this name, which needs <stdint.h>. Its argument has to fit the width.
 pub fn Program.to_c(self, name: Str) -> Text {
-  word_type = "uint{c_code.type_width(@width)}_t"
+  word_type = c_code.type_name(@width)
   var code = "{word_type} {name}({word_type} x) \{\n"
   for line in "{self}".lines() { code.add("  {line}\n") }
   code + "  return x;\n}"

@@ -1,4 +1,4 @@
-// Operations as C, on a variable x of the narrowest unsigned type that holds the word.
+// Operations as C, on variables of the narrowest unsigned type that holds the word.
 import ./operations { Operation }
 import ./terms { Term }
 import ./words { Width, every_bit, ones }
@@ -13,6 +13,8 @@ pub fn type_width(width: Width) -> Width {
 
   if width <= 8 { 8 } else if width <= 16 { 16 } else if width <= 32 { 32 } else { 64 }
 }
+
+pub fn type_name(width: Width) -> Text { "uint{type_width(width)}_t" }
 
 // The shifts, rotations, masks and exclusive-ors in the operations' statements.
 pub fn instruction_count(list: [Operation], width: Width) -> Int {
@@ -33,32 +35,43 @@ pub fn instruction_count(list: [Operation], width: Width) -> Int {
   count
 }
 
+// The operation as it's done to a variable x.
 pub fn statement(operation: Operation, width: Width) -> Text {
-  // A term that's always 0 is left out, since C doesn't define a shift by the whole width.
-  live = operation.terms.filter(term => live_bits(term, width) != 0)
-  var operands = live.map(term => expression(term, width))
+  assignment("x", List<Text>.filled(operation.terms.size, "x"), operation, width)
+}
+
+// The operation with its result in the target, and each term taken of its own source.
+pub fn assignment(target: Str, sources: [Text], operation: Operation, width: Width) -> Text {
+  require sources.size == operation.terms.size
+
+  var operands = List<Text>()
+  for at, term in operation.terms {
+    // A term that's always 0 is left out, since C doesn't define a shift by the whole width.
+    if live_bits(term, width) != 0 { operands.push(expression(sources[at], term, width)) }
+  }
+
   constant = operation.constant & ones(width)
   if constant != 0 or operands.is_empty() { operands.push(literal(constant, width)) }
 
   var assign = "="
-  if operands.size > 1 and operands.find("x") is some(at) {
+  if operands.size > 1 and operands.find(target) is some(at) {
     _ = operands.remove(at)
     assign = "^="
   }
 
-  if operands.size == 1 { return "x {assign} {operands[0]};" }
+  if operands.size == 1 { return "{target} {assign} {operands[0]};" }
   separator = if operands.size > operands_on_a_line { "\n  ^ " } else { " ^ " }
-  "x {assign} {operands.map(operand => grouped(operand)).join(separator)};"
+  "{target} {assign} {operands.map(operand => grouped(operand)).join(separator)};"
 }
 
-fn expression(term: Term, width: Width) -> Text {
+fn expression(x: Str, term: Term, width: Width) -> Text {
   shifted = if not moves(term, width) {
-    "x"
+    "{x}"
   } else {
     match term.shift {
-      :left(distance) => "x << {distance}"
-      :right(distance) => "x >> {distance}"
-      :rotate_left(distance) => "(x << {distance % width}) | (x >> {width - distance % width})"
+      :left(distance) => "{x} << {distance}"
+      :right(distance) => "{x} >> {distance}"
+      :rotate_left(distance) => "({x} << {distance % width}) | ({x} >> {width - distance % width})"
     }
   }
 

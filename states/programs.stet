@@ -13,6 +13,48 @@ pub data StateOperation { target: Variable, operands: List<Operand>, constant: u
 // Operations to do in order, on a state of this shape. Each temporary starts at 0.
 pub data StateProgram { shape: Shape, temporaries: Size = 0, operations: List<StateOperation> }
 
+// C statements that change an array s of the state's words. They declare their own temporaries.
+StateProgram is Shown {
+  fn text(self) -> Text { @statements().join("\n") }
+}
+
+fn StateProgram.statements(self) -> List<Text> {
+  require @is_well_formed()
+
+  var lines = List<Text>()
+  if @temporaries > 0 {
+    names = List.filled_by(@temporaries, index => "{Variable.temporary(index).in_c()} = 0")
+    lines.push("{c_code.type_name(@shape.width)} {names.join(", ")};")
+  }
+
+  for operation in @operations {
+    sources = operation.operands.map(operand => operand.source.in_c())
+    lines.push(
+      c_code.assignment(operation.target.in_c(), sources, operation.on_one_word(), @shape.width)
+    )
+  }
+
+  lines
+}
+
+fn Variable.in_c(self) -> Text {
+  match self {
+    :word(index) => "s[{index}]"
+    :temporary(index) => "t{index}"
+  }
+}
+
+// A C function with this name, which needs <stdint.h>. It updates the words in place, and they have
+// to fit the width.
+pub fn StateProgram.to_c(self, name: Str) -> Text {
+  var code = "void {name}({c_code.type_name(@shape.width)} s[{@shape.words}]) \{\n"
+
+  // Otherwise a compiler warns that the parameter isn't used.
+  if @operations.is_empty() { code.add("  (void)s;\n") }
+  for line in "{self}".lines() { code.add("  {line}\n") }
+  code + "}"
+}
+
 // Whether the operations only name words and temporaries that exist.
 pub fn StateProgram.is_well_formed(self) -> Bool {
   @operations.all(operation => {
@@ -84,7 +126,7 @@ pub fn StateProgram.instruction_count(self) -> Int {
   c_code.instruction_count(@operations.map(operation => operation.on_one_word()), @shape.width)
 }
 
-// An operation that has the same terms and constant, and so takes as many instructions.
+// The terms and the constant, without the variables.
 fn StateOperation.on_one_word(self) -> Operation {
   Operation { terms: @operands.map(operand => operand.term), constant: @constant }
 }

@@ -1,6 +1,9 @@
 // Has a C compiler run the printed code at every width. A map's code has to agree with `apply`, and
-// that of a program that's written by hand with `run`.
-import bitlinear { LinearMap, Operation, Program, Shift, Term, Width }
+// that of a program that's written by hand with `run`. The same goes for states.
+import bitlinear {
+  LinearMap, Operand, Operation, Program, Shape, Shift, StateOperation, StateProgram, Term,
+  Variable, Width,
+}
 import exec
 import io
 import random
@@ -73,6 +76,19 @@ fn programs_by_hand(edit rng: random.Rng, width: Width) -> List<Program> {
   lists.map(operations => Program { width, operations })
 }
 
+// The compiler refuses a function whose type isn't the narrowest that holds the word.
+fn narrowest_type(width: Width) -> Text {
+  bits = [8, 16, 32, 64].first_where(bits => bits >= width) else panic("64 bits hold any word")
+  "uint{bits}_t"
+}
+
+// Compiles and runs the source, and returns what it prints.
+fn run_c(source: Str) -> Text {
+  io.save("tmp/emitted.c", source)
+  _ = exec.output("cc -Wall -Wextra -Werror -o tmp/emitted tmp/emitted.c", timeout: 2m)
+  exec.output("tmp/emitted", timeout: 2m)
+}
+
 // A C program that prints a line of outputs for each case.
 fn c_source(cases: [Case], words: [u64], width: Width) -> Text {
   var source = "#include <stdint.h>\n#include <stdio.h>\n", names = List<Text>()
@@ -81,10 +97,8 @@ fn c_source(cases: [Case], words: [u64], width: Width) -> Text {
     source.add("{case.program.to_c("f{n}")}\n")
   }
 
-  // The compiler refuses a function whose type isn't the narrowest that holds the word.
-  bits = [8, 16, 32, 64].first_where(bits => bits >= width) else panic("64 bits hold any word")
   source + """
-    typedef uint{bits}_t word;
+    typedef {narrowest_type(width)} word;
     word (*const functions[])(word) = \{{names.join(", ")}};
     const word words[] = \{{words.map(word => "{word}u").join(", ")}};
     int main(void) \{
@@ -114,9 +128,7 @@ fn check_width(width: Width) -> Int {
     cases.push(Case { program, outputs: words.map(word => program.run(word)) })
   }
 
-  io.save("tmp/emitted.c", c_source(cases, words, width))
-  _ = exec.output("cc -Wall -Wextra -Werror -o tmp/emitted tmp/emitted.c", timeout: 2m)
-  printed = exec.output("tmp/emitted", timeout: 2m)
+  printed = run_c(c_source(cases, words, width))
   lines = printed.lines()
   for n, case in cases {
     if lines[n].trim() != case.outputs.map(output => "{output}").join(" ") {
@@ -127,9 +139,77 @@ fn check_width(width: Width) -> Int {
   cases.size
 }
 
+// A state's program, and what its C function has to turn a state into.
+type StateCase { program: StateProgram, input: List<u64>, output: List<u64> }
+
+fn random_state(edit rng: random.Rng, shape: Shape) -> List<u64> {
+  List.filled_by(shape.words, _ => random_word(edit rng, shape.width))
+}
+
+fn state_program_by_hand(edit rng: random.Rng, shape: Shape) -> StateProgram {
+  variables = List.filled_by(shape.words, index => Variable.word(index)) + [Variable.temporary(0)]
+  var operations = List.filled_by(4, _ => {
+    operation = random_operation(edit rng, shape.width)
+    StateOperation {
+      target: variables[rng.below(variables.size)],
+      operands: operation.terms.map(term => Operand {
+        source: variables[rng.below(variables.size)],
+        term,
+      }),
+      constant: operation.constant,
+    }
+  })
+
+  // The compiler refuses a temporary that's never read.
+  whole = Term { shift: :left(0), mask: u64.max_value() }
+  operands = [Variable.word(0), :temporary(0)].map(source => Operand { source, term: whole })
+  operations.push(StateOperation { target: :word(0), operands })
+  StateProgram { shape, temporaries: 1, operations }
+}
+
+fn state_cases(width: Width) -> List<StateCase> {
+  var rng = random.new(width), cases = List<StateCase>()
+  for n in 0..20 {
+    program = state_program_by_hand(edit rng, Shape { words: 1 + n % 3, width })
+    input = random_state(edit rng, program.shape)
+    cases.push(StateCase { program, input, output: program.run(input) })
+  }
+
+  cases
+}
+
+// Returns how many functions were tried.
+fn check_states(cases: [StateCase]) -> Int {
+  var functions = "#include <stdint.h>\n#include <stdio.h>\n", calls = ""
+  for n, case in cases {
+    functions.add("{case.program.to_c("f{n}")}\n")
+    words = case.input.map(word => "{word}u").join(", ")
+    calls.add("""
+      {narrowest_type(case.program.shape.width)} s{n}[] = \{{words}};
+      f{n}(s{n});
+      for (int w = 0; w < {case.input.size}; w++) printf("%llu ", (unsigned long long)s{n}[w]);
+      printf("\\n");
+
+      """)
+  }
+
+  printed = run_c("{functions}int main(void) \{\n{calls}}\n")
+  lines = printed.lines()
+  for n, case in cases {
+    if lines[n].trim() != case.output.map(word => "{word}").join(" ") {
+      panic("f{n} in tmp/emitted.c gives the wrong state")
+    }
+  }
+
+  cases.size
+}
+
 fn main() {
   io.make_folders("tmp")
   var count = 0
-  for width in 1..=64 { count += check_width(width) }
+  for width in 1..=64 {
+    count += check_width(width) + check_states(state_cases(width))
+  }
+
   Console.print("{count} C functions agree with their maps and programs")
 }

@@ -84,4 +84,24 @@ test "copying a word takes no instruction, and a constant's extra bits are ignor
   }
 
   expect program.run([1, 2]) == [2, 5] and program.instruction_count() == 1
+  expect program.to_c("f") == """
+    void f(uint8_t s[2]) \{
+      uint8_t t0 = 0;
+      t0 = s[0];
+      s[0] = s[1];
+      s[1] = t0 ^ 0x04;
+    }
+    """
+}
+
+test "a state's instruction count is the number of operators in the text" (
+  size: SmallShape,
+  statements: List<Statement>,
+) {
+  program = written(size.shape(), statements)
+  text = "{program}"
+
+  // A rotation is written as two shifts and a `|`, and counts as one.
+  shifts = text.count("<<") + text.count(">>") - text.count("|")
+  expect program.instruction_count() == shifts + text.count("&") + text.count("^")
 }

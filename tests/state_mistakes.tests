@@ -109,7 +109,7 @@ test "maps of different shapes aren't added or composed, even if they have as ma
   expect is_stopped(() => _ = if is_sum { a.add(b) } else { a.then(b) })
 }
 
-type Use = run | to_map | count
+type Use = run | to_map | count | print | to_c
 
 test "a program that names a word or a temporary that doesn't exist is refused" {
   missing = each(Variable.word(3), Variable.temporary(1))
@@ -126,5 +126,7 @@ test "a program that names a word or a temporary that doesn't exist is refused" 
     :run => _ = program.run([1, 2, 3])
     :to_map => _ = program.to_map()
     :count => _ = program.instruction_count()
+    :print => _ = "{program}"
+    :to_c => _ = program.to_c("f")
   })
 }
