@@ -52,3 +52,18 @@ test "going through all 2^1024 inputs ends after the largest" {
   largest = List.filled(16, u64.max_value())
   expect StateInputsIterator { inputs, index: big.Nat.from_limbs(largest) }.list() == [largest]
 }
+
+test "every program that's proposed for a state is right" (
+  width: Width,
+  steps: [(u8, u8, Term, Bool); 8],
+  constant: u64,
+) {
+  var s = state_words(Shape { words: 4, width })
+  for (to, from, term, is_moved) in steps {
+    source = s[Int(from) % 4]
+    s[Int(to) % 4] = s[Int(to) % 4].add(if is_moved { source.then_term(term) } else { source })
+  }
+
+  map = from_words(s[1..] + [s[0].xor_constant(constant & ones(width))])
+  for proposal in mixed(map) { expect proposal.to_map() == map }
+}

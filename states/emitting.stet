@@ -1,8 +1,19 @@
 // Turning a state's map back into shifts, masks and exclusive-ors.
 part of bitlinear
 
-// Operations that reproduce the map. Equal maps give the same program, however they were built.
-pub fn StateMap.to_program(self) -> StateProgram { @word_by_word() }
+// Operations that reproduce the map. They're the fewest that a short search finds, which may not be
+// the fewest there are. Equal maps give the same program, however they were built.
+pub fn StateMap.to_program(self) -> StateProgram {
+  var best = @word_by_word()
+  for program in mixed(self) {
+    if program.size() < best.size() and program.to_map() == self { best = program }
+  }
+
+  best
+}
+
+// Programs are ranked by their instructions, and then by their statements.
+fn StateProgram.size(self) -> (Int, Int) { (@instruction_count(), @operations.size) }
 
 // The program that every map has. It gives each word that changes its new value in one operation,
 // which has at most a term for each bit of the state.

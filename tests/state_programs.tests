@@ -1,5 +1,9 @@
-import bitlinear { Shape, identity, state_identity }
-import ./generators { two_to_the, xoroshiro128 }
+import bitlinear { Shape, StateMap, Width, identity, state_from_columns, state_identity }
+import ./chains { Step, chain }
+import ./generators {
+  two_to_the, xoroshiro, xoroshiro128, xorshift1024, xorshift128, xoshiro, xoshiro256,
+}
+import ./samples { Sample }
 import ./state_samples {
   SmallShape, StateSample, extreme_shapes, one_bit, random_model, seeded_state, zeros,
 }
@@ -53,4 +57,52 @@ test "swapping two words takes no instructions" {
   program = identity(64).rotate_left(32).recut(Shape { words: 2, width: 32 }).to_program()
   expect program.instruction_count() == 0 and program.run([1, 2]) == [2, 1]
   expect "{program}" == "uint32_t t0 = 0;\nt0 = s[0];\ns[0] = s[1];\ns[1] = t0;"
+}
+
+// The instructions for a step and for its inverse.
+fn counts(step: StateMap) -> (Int, Int) {
+  inverse = step.inverse() catch collision { panic("{collision}") }
+  (forward, back) = (step.to_program(), inverse.to_program())
+  if forward.to_map() != step or back.to_map() != inverse { panic("a program is wrong") }
+  (forward.instruction_count(), back.instruction_count())
+}
+
+// The first three have to be within 14 and 40. The rest show that the search isn't just for those.
+test counts {
+  xorshift128()             => (7, 11)
+  xoroshiro128()            => (6, 6)
+  xoshiro256()              => (10, 12)
+  xoroshiro(64, 49, 21, 28) => (6, 6)
+  xoroshiro(32, 26, 9, 13)  => (6, 6)
+  xoshiro(32, 9, 11)        => (10, 12)
+  xorshift1024()            => (7, 13)
+}
+
+test "xoroshiro128 is found as it was published" {
+  expect xoroshiro128().to_program().to_c("next") == """
+    void next(uint64_t s[2]) \{
+      s[1] ^= s[0];
+      s[0] = (s[0] << 24) | (s[0] >> 40);
+      s[0] ^= s[1] ^ (s[1] << 16);
+      s[1] = (s[1] << 37) | (s[1] >> 27);
+    }
+    """
+}
+
+test "equal maps give the same program" (size: SmallShape, lines: List<Line>) {
+  map = describe(size.shape(), lines)
+  expect state_from_columns(map.shape, map.columns(), map.constant()).to_program()
+    == map.to_program()
+}
+
+test "a state of one word takes no more than the word's own program" (
+  sample: Sample,
+  width: Width,
+  steps: List<Step>,
+) {
+  for map in [sample.map(), chain(width, steps)] {
+    program = map.recut(Shape { words: 1, width: map.width }).to_program()
+    expect program.instruction_count() <= map.to_program().instruction_count()
+    expect program.to_map().to_linear_map() == map
+  }
 }

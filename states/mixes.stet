@@ -1,0 +1,110 @@
+// Looks for a way to write a state's map as changes to one word at a time. It's Gaussian
+// elimination on whole words, where each entry of the matrix is a one-word map, called a block.
+// `to_program` checks whatever it proposes.
+part of bitlinear
+
+// A change to one word, which can be undone.
+type Mix =
+  // The word is replaced by what a map turns it into. The second map is the first's inverse.
+  | replace(Size, LinearMap, LinearMap)
+  // The first word is exclusive-ored with what a map turns a different word into.
+  | add(Size, Size, LinearMap)
+
+// Doing the mixes after a map comes to `rest`, which at best just moves words around.
+type Untangling { mixes: List<Mix>, rest: StateMap }
+
+// A block that has an inverse, so that an input word can be read off an output word.
+type Pivot { output: Size, input: Size, block: LinearMap, inverse: LinearMap }
+
+// Proposes programs for a map.
+fn mixed(map: StateMap) -> List<StateProgram> {
+  if map.shape.words == 1 {
+    operations = map.to_linear_map().to_program().on_word(0)
+    return [StateProgram { shape: map.shape, operations }]
+  }
+
+  forward = untangled(map)
+  var by_undoing = forward.rest.word_by_word()
+  for mix in reverse forward.mixes { by_undoing.operations.append(mix.undoing().operations()) }
+
+  // What undoes a generator's step is dense, and is better found from the step itself.
+  backward = untangled(map.inverse() catch StateCollision { .. } { return [by_undoing] })
+  rest = backward.rest.inverse() catch _ {
+    panic("mixing an invertible map leaves an invertible one")
+  }
+
+  by_doing = rest.word_by_word()
+  operations = backward.mixes.flat_map(mix => mix.operations()) + by_doing.operations
+  [by_undoing, StateProgram { ..by_doing, operations }]
+}
+
+// Takes one input word at a time out of all the output words but one.
+fn untangled(map: StateMap) -> Untangling {
+  var outputs = map.words(), mixes = List<Mix>()
+  var is_done = List.filled(outputs.size, false)
+  for _ in 0..outputs.size {
+    pivot = best_pivot(outputs, is_done) else break
+    is_done[pivot.output] = true
+    outputs[pivot.output] = outputs[pivot.output].then(pivot.inverse)
+    mixes.push(:replace(pivot.output, pivot.inverse, pivot.block))
+    for other in 0..outputs.size {
+      if other == pivot.output or not outputs[other].reads(pivot.input) { continue }
+      block = outputs[other].block(pivot.input)
+      outputs[other] = outputs[other].add(outputs[pivot.output].then(block))
+      mixes.push(:add(other, pivot.output, block))
+    }
+  }
+
+  Untangling { mixes, rest: from_words(outputs) }
+}
+
+// The pivot that's likely to add the fewest diagonals to the other blocks (Markowitz's rule), or
+// none if the outputs that aren't done have no block with an inverse.
+fn best_pivot(outputs: [StateWord], is_done: [Bool]) -> Pivot? {
+  weights = outputs.map(word => List.filled_by(outputs.size, input => weight(word.block(input))))
+  var best: Pivot? = none, lowest = (0, 0)
+  for output, row in weights {
+    if is_done[output] { continue }
+    for input, own in row {
+      block = outputs[output].block(input)
+      inverse = block.inverse() catch Collision { .. } { continue }
+      rest_of_column = weights.sum(other => other[input]) - own
+      score = (weight(inverse) * (row.sum() - own) * (1 + rest_of_column), rest_of_column)
+      if best is none or score < lowest {
+        best = Pivot { output, input, block, inverse }
+        lowest = score
+      }
+    }
+  }
+
+  best
+}
+
+// The number of diagonals that a block uses.
+fn weight(block: LinearMap) -> Int { clutter(block).0 }
+
+fn Mix.undoing(self) -> Mix {
+  match self {
+    :replace(word, map, inverse) => :replace(word, inverse, map)
+    :add(..) => self
+  }
+}
+
+fn Mix.operations(self) -> List<StateOperation> {
+  match self {
+    :replace(word, map, _) => map.to_program().on_word(word)
+    :add(word, source, map) => {
+      itself = Operand { source: :word(word), term: terms.whole_word(map.width) }
+      [StateOperation { target: :word(word), operands: [itself] + map.operands(:word(source)) }]
+    }
+  }
+}
+
+// The same operations, done to one word of a state.
+fn Program.on_word(self, index: Size) -> List<StateOperation> {
+  @operations.map(operation => StateOperation {
+    target: :word(index),
+    operands: operation.terms.map(term => Operand { source: :word(index), term }),
+    constant: operation.constant,
+  })
+}
