@@ -1,6 +1,6 @@
-// Times each call on dense maps of 64 bits.
+// Times each call on dense maps of 64 bits, and on dense maps of states.
 import big
-import bitlinear
+import bitlinear { Shape, StateMap }
 import random
 import extra/timing
 
@@ -10,6 +10,26 @@ fn random_word(edit rng: random.Rng) -> u64 {
 
 fn random_words(edit rng: random.Rng, count: Size) -> List<u64> {
   List.filled_by(count, _ => random_word(edit rng))
+}
+
+fn random_state_map(edit rng: random.Rng, shape: Shape) -> StateMap {
+  columns = List.filled_by(shape.bits(), _ => random_words(edit rng, shape.words))
+  bitlinear.state_from_columns(shape, columns, random_words(edit rng, shape.words))
+}
+
+fn time_states(edit rng: random.Rng, shape: Shape) {
+  maps = timing.inputs(List.filled_by(2, _ => random_state_map(edit rng, shape)))
+  dense = random_state_map(edit rng, shape)
+  states = timing.inputs(List.filled_by(100, _ => random_words(edit rng, shape.words)))
+  report = timing.run((edit bench) => {
+    bench.time("apply", states, state => dense.apply(state))
+    bench.time("then", maps, map => map.then(dense))
+    bench.time("inverse", maps, map => map.inverse() catch _ { map })
+    bench.time("power, 2^64 - 1", maps, map => map.power(u64.max_value()))
+    bench.time("to_program", maps, map => map.to_program())
+  })
+
+  Console.print("\n{shape.words} words of 64 bits:\n{report.text()}")
 }
 
 fn main() {
@@ -32,4 +52,6 @@ fn main() {
   start = Clock.monotonic()
   output = dense.big_power(exponent).apply(1)
   Console.print("an exponent of a million bits gave {output} in {Clock.monotonic() - start}")
+  time_states(edit rng, Shape { words: 4, width: 64 })
+  time_states(edit rng, Shape { words: 16, width: 64 })
 }

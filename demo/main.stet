@@ -1,6 +1,6 @@
-// A tour of the package: a random generator, a Gray code and a memory layout.
+// A tour of the package: random generators, a Gray code and a memory layout.
 import big { Nat }
-import bitlinear { identity }
+import bitlinear { Shape, identity }
 
 fn generator() {
   step = identity(32).xor_shift_left(13).xor_shift_right(17).xor_shift_left(5)
@@ -9,6 +9,20 @@ fn generator() {
   Console.print("After one step it's at {step.apply(seed)}.")
   Console.print("After 10^100 it's at {step.big_power(Nat.from_u64(10).pow(100)).apply(seed)}.")
   Console.print("2^32 - 1 steps bring every seed back: {step.power(0xffff_ffff) == identity(32)}.")
+  Console.print("This takes one step back:\n{step.inverse().to_program().to_c("previous")}")
+}
+
+fn generator_of_two_words() {
+  var s = bitlinear.state_words(Shape { words: 2, width: 64 })
+  s[1] = s[1].add(s[0])
+  s[0] = s[0].rotate_left(24).add(s[1]).add(s[1].shift_left(16))
+  s[1] = s[1].rotate_left(37)
+  step = bitlinear.from_words(s)
+
+  jump = step.big_power(Nat.from_u64(1).shl(64))
+  later = jump.apply([1, 2])
+  Console.print("2^64 steps take xoroshiro128 from [1, 2] to {later}.")
+  Console.print("Undoing them gives {jump.inverse().apply(later)}.")
   Console.print("This takes one step back:\n{step.inverse().to_program().to_c("previous")}")
 }
 
@@ -35,6 +49,8 @@ fn memory_banks() {
 
 fn main() {
   generator()
+  Console.print("")
+  generator_of_two_words()
   Console.print("")
   gray_code()
   Console.print("")

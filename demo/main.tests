@@ -19,6 +19,16 @@ test "the tour prints what it should" {
       return x;
     }
 
+    2^64 steps take xoroshiro128 from [1, 2] to [7420758724034209717, 9442990532527272306].
+    Undoing them gives [1, 2].
+    This takes one step back:
+    void previous(uint64_t s[2]) \{
+      s[1] = (s[1] << 27) | (s[1] >> 37);
+      s[0] ^= s[1] ^ (s[1] << 16);
+      s[0] = (s[0] << 40) | (s[0] >> 24);
+      s[1] ^= s[0];
+    }
+
     Decoding a Gray code of 8 bits is this matrix:
     10000000 + 0
     11000000 + 0
