@@ -1,5 +1,8 @@
 // Numbers of up to 1,024 bits. A state is one of these, however it's cut into words.
 import big
+import ./words
+
+part proofs/vectors
 
 // The position of a bit, where 0 is the lowest.
 pub type Position = Int where 0 <= it < 1024
@@ -14,20 +17,37 @@ pub const zero = Vector { limbs: [0; 16] }
 
 // The vector that has only this bit.
 pub fn unit(position: Position) -> Vector {
+  claim every i in 0..1024 { result.bit(i) == (i == position) }
+
+  proof zero_has_no_bits()
   var vector = zero
   vector.set(position)
   vector
 }
 
 pub fn Vector.has(self, position: Position) -> Bool {
+  claim result == @bit(position) by { unfold @bit(position) }
+
   (@limbs[position / 64] >> (position % 64)) & 1 == 1
 }
 
 pub fn Vector.set(edit self, position: Position) {
+  claim every i in 0..1024 { @bit(i) == (i == position or (old self).bit(i)) } by {
+    unfold @bit(i)
+    unfold (old self).bit(i)
+  }
+
   @limbs[position / 64] |= u64(1) << (position % 64)
 }
 
 pub inline fn Vector.xor(self, other: Vector) -> Vector {
+  claim every i in 0..1024 { result.bit(i) == (@bit(i) != other.bit(i)) } by {
+    unfold result.bit(i)
+    unfold @bit(i)
+    unfold other.bit(i)
+    words.bit_of_xor(@limbs[i / 64], other.limbs[i / 64], i % 64)
+  }
+
   var limbs = @limbs
   for i in 0..16 { limbs[i] ^= other.limbs[i] }
   Vector { limbs }
@@ -62,4 +82,15 @@ pub fn Vector.gather(self, positions: [Position]) -> Vector {
   }
 
   gathered
+}
+
+// What `has` returns. Proofs only look at a vector through this.
+pub spec fn Vector.bit(self, position: Int) -> Bool {
+  opaque
+  0 <= position < 1024 and has_bit(@limbs[position / 64], position % 64)
+}
+
+// Whether the vector has no bits beyond the length.
+pub spec fn Vector.fits(self, length: Int) -> Bool {
+  every i in 0..1024 { i < length or not @bit(i) }
 }

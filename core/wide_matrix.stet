@@ -1,15 +1,20 @@
 // Matrices of bits for states. Each is a list of columns, and column i is what the vector with only
 // bit i turns into.
-import ./vectors { Length, Position, Vector }
+import ./vectors { Length, Position, Vector, same_bits, unit }
 
-pub fn identity(size: Length) -> List<Vector> { List.filled_by(size, i => vectors.unit(i)) }
+part proofs/wide_matrix
+
+pub fn identity(size: Length) -> List<Vector> { List.filled_by(size, i => unit(i)) }
 
 // The exclusive-or of the columns that a vector's bits pick.
 pub fn times(columns: [Vector], vector: Vector) -> Vector {
   require columns.size <= 1024
+  claim result == image(columns, vector)
 
   var total = vectors.zero
   for i, column in columns {
+    invariant total == partial_image(columns, vector, i)
+
     if vector.has(i) { total = total.xor(column) }
   }
 
@@ -19,11 +24,36 @@ pub fn times(columns: [Vector], vector: Vector) -> Vector {
 // Which of the columns have this bit.
 pub fn row(columns: [Vector], position: Position) -> Vector {
   require columns.size <= 1024
+  claim every i in 0..1024 {
+    result.bit(i) == (i < columns.size and columns[i].bit(position))
+  }
 
+  proof vectors.zero_has_no_bits()
   var found = vectors.zero
   for i, column in columns {
+    invariant every j in 0..1024 { found.bit(j) == (j < i and columns[j].bit(position)) }
+
     if column.has(position) { found.set(i) }
   }
 
   found
+}
+
+// What a matrix turns a vector into.
+pub spec fn image(columns: [Vector], vector: Vector) -> Vector {
+  partial_image(columns, vector, columns.size)
+}
+
+// The same, counting only the first few columns.
+pub spec fn partial_image(columns: [Vector], vector: Vector, count: Int) -> Vector {
+  require 0 <= count <= columns.size
+
+  if count == 0 { return vectors.zero }
+  rest = partial_image(columns, vector, count - 1)
+  if vector.bit(count - 1) { rest.xor(columns[count - 1]) } else { rest }
+}
+
+// Whether a matrix has this many columns, and as many rows.
+pub spec fn is_square(columns: [Vector], size: Int) -> Bool {
+  columns.size == size and size <= 1024 and every column in columns { column.fits(size) }
 }

@@ -22,9 +22,14 @@ pub fn Shape.fits(self, state: [u64]) -> Bool {
 // Reads a state as one number.
 fn Shape.join(self, state: [u64]) -> Vector {
   require @fits(state)
+  claim every i in 0..1024 { result.bit(i) == (i < @bits() and @bit(state, i)) }
 
+  proof vectors.zero_has_no_bits()
   var vector = vectors.zero
   for position in 0..@bits() {
+    invariant every i in 0..1024 { vector.bit(i) == (i < position and @bit(state, i)) }
+
+    proof word_and_bit_of(self, position)
     if (state[position / @width] >> (position % @width)) & 1 == 1 { vector.set(position) }
   }
 
@@ -33,16 +38,43 @@ fn Shape.join(self, state: [u64]) -> Vector {
 
 // Cuts a number into a state.
 fn Shape.cut(self, vector: Vector) -> List<u64> {
+  claim result == @state_of(vector)
+
   List.filled_by(@words, index => @word_of(vector, index))
 }
 
 fn Shape.word_of(self, vector: Vector, index: Size) -> u64 {
   require index < @words
+  claim fits(result, @width)
+  claim every bit in 0..64 {
+    has_bit(result, bit) == (bit < @width and vector.bit(index * @width + bit))
+  }
 
   var word: u64 = 0
   for bit in 0..@width {
+    invariant fits(word, @width)
+    invariant every i in 0..64 {
+      has_bit(word, i) == (i < bit and vector.bit(index * @width + i))
+    }
+
+    proof position_of(self, index, bit)
     if vector.has(index * @width + bit) { word |= unit(bit) }
   }
 
   word
+}
+
+// A bit of the state, when it's read as one number.
+pub spec fn Shape.bit(self, state: [u64], position: Int) -> Bool {
+  0 <= position and has_bit(state.get(position / @width) else 0, position % @width)
+}
+
+// What `cut` returns.
+spec fn Shape.state_of(self, vector: Vector) -> [u64] {
+  opaque
+
+  claim result.size == @words and every index, word in result { word == @word_of(vector, index) }
+  claim @fits(result)
+
+  range_list(0, @words).map(index => @word_of(vector, index))
 }

@@ -1,0 +1,68 @@
+// Cutting a number into words and joining them again loses nothing.
+part of bitlinear
+
+// Where a bit of a word is in the whole number.
+proof fn position_of(shape: Shape, index: Int, bit: Int) {
+  require 0 <= index < shape.words, 0 <= bit < shape.width
+
+  spec position = index * shape.width + bit
+  claim 0 <= position < shape.bits()
+  claim position / shape.width == index and position % shape.width == bit
+}
+
+proof fn word_and_bit_of(shape: Shape, position: Int) {
+  require 0 <= position < shape.bits()
+  claim 0 <= position / shape.width < shape.words
+  claim position / shape.width * shape.width + position % shape.width == position
+}
+
+proof fn cut_and_join(shape: Shape, vector: Vector) {
+  require vector.fits(shape.bits())
+  claim shape.join(shape.state_of(vector)) == vector
+
+  prove every i in 0..shape.bits() { shape.bit(shape.state_of(vector), i) == vector.bit(i) } by {
+    word_and_bit_of(shape, i)
+  }
+
+  vectors.same_bits(shape.join(shape.state_of(vector)), vector)
+}
+
+proof fn join_and_cut(shape: Shape, state: [u64]) {
+  require shape.fits(state)
+  claim shape.state_of(shape.join(state)) == state
+
+  prove every index in 0..shape.words {
+    shape.word_of(shape.join(state), index) == state[index]
+  } by {
+    word_of_join(shape, state, index)
+  }
+}
+
+proof fn word_of_join(shape: Shape, state: [u64], index: Size) {
+  require shape.fits(state), index < shape.words
+
+  spec word = shape.word_of(shape.join(state), index)
+  claim word == state[index]
+
+  prove every bit in 0..64 { has_bit(word, bit) == has_bit(state[index], bit) } by {
+    if bit < shape.width { position_of(shape, index, bit) }
+    words.bit_of_low_part(state[index], shape.width, bit)
+  }
+
+  words.same_bits(word, state[index])
+}
+
+proof fn word_of_xor(shape: Shape, a: Vector, b: Vector, index: Size) {
+  require index < shape.words
+
+  spec word = shape.word_of(a.xor(b), index)
+  spec sum = shape.word_of(a, index) ^ shape.word_of(b, index)
+  claim word == sum
+
+  prove every bit in 0..64 { has_bit(word, bit) == has_bit(sum, bit) } by {
+    if bit < shape.width { position_of(shape, index, bit) }
+    words.bit_of_xor(shape.word_of(a, index), shape.word_of(b, index), bit)
+  }
+
+  words.same_bits(word, sum)
+}
