@@ -1,7 +1,7 @@
 // Gaussian elimination for states. It takes the same steps as elimination.stet does for words, so
 // the two give the same answers.
 import ./vectors { Position, Vector }
-import ./wide_matrix { times }
+import ./wide_matrix { image, is_square, times }
 
 pub data Reduction {
   // Turns an output into the smallest input that gives it, if there is one.
@@ -17,7 +17,9 @@ pub data Reduction {
 // Takes in one input bit at a time. Each either reaches a new output, or adds to the kernel.
 pub fn reduce(columns: [Vector]) -> Reduction {
   require columns.size <= 1024
+  claim is_square(result.undo, columns.size)
 
+  proof vectors.zero_has_no_bits()
   var reduction = Reduction {
     undo: List.filled(columns.size, vectors.zero),
     missed: wide_matrix.identity(columns.size),
@@ -26,6 +28,9 @@ pub fn reduce(columns: [Vector]) -> Reduction {
   }
 
   for bit, column in columns {
+    invariant is_square(reduction.undo, columns.size)
+
+    proof wide_matrix.image_fits(reduction.undo, column, columns.size)
     input = vectors.unit(bit).xor(times(reduction.undo, column))
     output = times(reduction.missed, column)
     if output.lowest() is some(pivot) {

@@ -19,6 +19,7 @@ pub fn StateMap.inverse(self) -> StateMap fails StateCollision {
     fail StateCollision { first: @shape.cut(vectors.zero), second: @shape.cut(other) }
   }
 
+  proof wide_matrix.image_fits(reduction.undo, @offset, @shape.bits())
   StateMap {
     shape: @shape,
     matrix: reduction.undo,

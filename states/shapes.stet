@@ -69,6 +69,11 @@ pub spec fn Shape.bit(self, state: [u64], position: Int) -> Bool {
   0 <= position and has_bit(state.get(position / @width) else 0, position % @width)
 }
 
+// Whether both states fit, and one is the other with just this bit flipped.
+pub spec fn Shape.differ_just_at(self, a: [u64], b: [u64], position: Int) -> Bool {
+  @fits(a) and @fits(b) and every i in 0..@bits() { (@bit(a, i) != @bit(b, i)) == (i == position) }
+}
+
 // What `cut` returns.
 spec fn Shape.state_of(self, vector: Vector) -> [u64] {
   opaque
