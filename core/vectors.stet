@@ -55,6 +55,10 @@ pub inline fn Vector.xor(self, other: Vector) -> Vector {
 
 // The position of the lowest bit that's set, or none for zero.
 pub fn Vector.lowest(self) -> Position? {
+  claim if result is some(position) { @bit(position) } else { self == zero } by {
+    if result is some(position) { bit_of_limb(self, position / 64, position % 64) }
+  }
+
   for i, limb in @limbs {
     if limb != 0 { return 64 * i + limb.trailing_zeros() }
   }
@@ -93,4 +97,9 @@ pub spec fn Vector.bit(self, position: Int) -> Bool {
 // Whether the vector has no bits beyond the length.
 pub spec fn Vector.fits(self, length: Int) -> Bool {
   every i in 0..1024 { i < length or not @bit(i) }
+}
+
+// Whether the vector has none of these bits.
+pub spec fn Vector.lacks(self, positions: [Position]) -> Bool {
+  every position in positions { not @bit(position) }
 }

@@ -1,7 +1,9 @@
 // Gaussian elimination for states. It takes the same steps as elimination.stet does for words, so
 // the two give the same answers.
-import ./vectors { Position, Vector }
-import ./wide_matrix { image, is_square, times }
+import ./vectors { Position, Vector, same_bits }
+import ./wide_matrix { image, is_echelon, is_square, times }
+
+part proofs/wide_elimination
 
 pub data Reduction {
   // Turns an output into the smallest input that gives it, if there is one.
@@ -16,10 +18,10 @@ pub data Reduction {
 
 // Takes in one input bit at a time. Each either reaches a new output, or adds to the kernel.
 pub fn reduce(columns: [Vector]) -> Reduction {
-  require columns.size <= 1024
-  claim is_square(result.undo, columns.size)
+  proved require is_square(columns, columns.size)
+  claim result.covers(columns, columns.size)
+  claim if result.lost.is_empty() { result.misses_nothing() }
 
-  proof vectors.zero_has_no_bits()
   var reduction = Reduction {
     undo: List.filled(columns.size, vectors.zero),
     missed: wide_matrix.identity(columns.size),
@@ -27,18 +29,29 @@ pub fn reduce(columns: [Vector]) -> Reduction {
     lost: [],
   }
 
+  proof covers_at_first(reduction, columns)
+  spec var is_pivot = range_list(0, columns.size).map(_ => false)
   for bit, column in columns {
-    invariant is_square(reduction.undo, columns.size)
+    invariant reduction.covers(columns, bit)
 
-    proof wide_matrix.image_fits(reduction.undo, column, columns.size)
+    // Each bit so far added a pivot or was lost, and no pivot is ever missed again. So if none is
+    // lost, every bit is a pivot, and nothing is missed.
+    invariant is_pivot.size == columns.size and is_pivot.count_of(true) + reduction.lost.size == bit
+    invariant all_lack(reduction.missed, is_pivot)
+
+    spec before = reduction
     input = vectors.unit(bit).xor(times(reduction.undo, column))
     output = times(reduction.missed, column)
     if output.lowest() is some(pivot) {
       reduction.undo = add_where_set(reduction.undo, reduction.missed, pivot, input)
       reduction.missed = add_where_set(reduction.missed, reduction.missed, pivot, output)
+      proof covers_after_pivot(reduction, before, columns, bit, input, pivot)
+      proof one_more_pivot(reduction.missed, before.missed, column, is_pivot, pivot)
+      spec is_pivot = is_pivot.with_item_at(pivot, true)
     } else {
       reduction.kernel.push(input)
       reduction.lost.push(bit)
+      proof covers_after_loss(reduction, before, columns, bit, input)
     }
   }
 
@@ -53,10 +66,55 @@ fn add_where_set(
   value: Vector,
 ) -> List<Vector> {
   require selectors.size == columns.size
+  claim is_update(result, columns, selectors, bit, value)
 
   List.filled_by(columns.size, i => if selectors[i].has(bit) {
     columns[i].xor(value)
   } else {
     columns[i]
   })
+}
+
+// Whether the fields are what their comments say, for the inputs of `done` bits.
+pub spec fn Reduction.covers(self, columns: [Vector], done: Int) -> Bool {
+  0 <= done <= columns.size
+    and is_square(columns, columns.size)
+    and is_square(@missed, columns.size)
+    and @undo.size == columns.size
+    and (every column in @undo { column.fits(done) and column.lacks(@lost) })
+    and (every output: Vector { @splits(columns, output) })
+    and (every i in 0..done { @has_taken_in(columns, i) })
+    and is_echelon(@kernel, @lost, done)
+    and (every input in @kernel { image(columns, input) == vectors.zero })
+}
+
+// Whether an output is what `undo` reaches, plus what it misses.
+spec fn Reduction.splits(self, columns: [Vector], output: Vector) -> Bool {
+  every i in 0..1024 {
+    (image(columns, image(@undo, output)).bit(i) != image(@missed, output).bit(i))
+      == (i < columns.size and output.bit(i))
+  }
+}
+
+// Whether nothing of an input bit's output is missed, and the bit is either recovered or lost.
+spec fn Reduction.has_taken_in(self, columns: [Vector], bit: Position) -> Bool {
+  bit < columns.size
+    and image(@missed, columns[bit]) == vectors.zero
+    and (@lost.has(bit) or image(@undo, columns[bit]) == vectors.unit(bit))
+}
+
+pub spec fn Reduction.misses_nothing(self) -> Bool {
+  every column in @missed { column.fits(0) }
+}
+
+spec fn is_update(
+  updated: [Vector],
+  columns: [Vector],
+  selectors: [Vector],
+  bit: Position,
+  value: Vector,
+) -> Bool {
+  updated.size == columns.size and selectors.size == columns.size and every i, column in columns {
+    updated[i] == if selectors[i].bit(bit) { column.xor(value) } else { column }
+  }
 }

@@ -57,3 +57,13 @@ pub spec fn partial_image(columns: [Vector], vector: Vector, count: Int) -> Vect
 pub spec fn is_square(columns: [Vector], size: Int) -> Bool {
   columns.size == size and size <= 1024 and every column in columns { column.fits(size) }
 }
+
+// Whether each column's top bit is the one that's listed for it, those rise and are within the
+// length, and no other column has one. That's reduced echelon form.
+pub spec fn is_echelon(columns: [Vector], tops: [Position], length: Int) -> Bool {
+  columns.size == tops.size and columns.size <= length and length <= 1024 and every i, top in tops {
+    top < length and columns[i].fits(top + 1) and every j, other in tops {
+      columns[i].bit(other) == (j == i) and (other < top) == (j < i)
+    }
+  }
+}

@@ -175,3 +175,42 @@ proof fn values_agree(a: StateMap, b: StateMap, vector: Vector) {
 
   cut_and_join(a.shape, vector)
 }
+
+proof fn is_collision(map: StateMap, input: Vector, bit: Position) {
+  require input.fits(map.shape.bits()), input.bit(bit)
+  require wide_matrix.image(map.matrix, input) == vectors.zero
+
+  spec first = map.shape.state_of(vectors.zero)
+  spec second = map.shape.state_of(input)
+  claim first != second and map.output(first) == map.output(second)
+
+  vectors.zero_has_no_bits()
+  cut_and_join(map.shape, vectors.zero)
+  cut_and_join(map.shape, input)
+  wide_matrix.image_of_zero(map.matrix, vectors.zero, map.matrix.size)
+}
+
+proof fn is_state_inverse(inverse: StateMap, map: StateMap, r: wide_elimination.Reduction) {
+  require r.covers(map.matrix, map.matrix.size), r.lost.is_empty(), r.misses_nothing()
+  require inverse.shape == map.shape, identical(inverse.matrix, r.undo)
+  require inverse.offset == wide_matrix.image(r.undo, map.offset)
+  claim inverse.undoes(map) and map.undoes(inverse)
+
+  size = map.matrix.size
+  wide_elimination.undo_is_exact(r, map.matrix, map.offset)
+  prove every state: List<u64> {
+    if map.shape.fits(state) {
+      inverse.output(map.output(state)) == state and map.output(inverse.output(state)) == state
+    }
+  } by {
+    if map.shape.fits(state) {
+      vector = map.shape.join(state)
+      join_and_cut(map.shape, state)
+      wide_elimination.undo_is_exact(r, map.matrix, vector)
+      wide_matrix.image_of_xor(r.undo, wide_matrix.image(map.matrix, vector), map.offset, size)
+      wide_matrix.image_of_xor(map.matrix, wide_matrix.image(r.undo, vector), inverse.offset, size)
+      vectors.same_bits(inverse.value(map.value(vector)), vector)
+      vectors.same_bits(map.value(inverse.value(vector)), vector)
+    }
+  }
+}
