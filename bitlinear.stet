@@ -22,7 +22,7 @@ part steps, powers, inverses, inputs, programs, factors, routes
 part states/shapes, states/maps, states/words, states/powers, states/recuts
 part states/inverses, states/inputs, states/programs, states/emitting, states/mixes
 part proofs/maps, proofs/inputs, proofs/programs, proofs/factors
-part proofs/shapes, proofs/state_maps, proofs/state_words
+part proofs/shapes, proofs/state_maps, proofs/state_words, proofs/recuts
 
 // The number of bits in a word, from 1 to 64. A word is kept in the low bits of a u64.
 pub type Width = words.Width
@@ -76,6 +76,7 @@ pub fn from_columns(columns: [u64], constant: u64 = 0) -> LinearMap {
   require fits(constant, columns.size), every column in columns { fits(column, columns.size) }
   claim never panics
   claim result.width == columns.size
+  claim result.columns() == columns and result.constant == constant
   claim result.output(0) == constant
   claim every i, column in columns { result.output(unit(i)) == column ^ constant } by {
     matrix.image_of_unit(result.matrix, i, 64)

@@ -103,3 +103,14 @@ pub spec fn Vector.fits(self, length: Int) -> Bool {
 pub spec fn Vector.lacks(self, positions: [Position]) -> Bool {
   every position in positions { not @bit(position) }
 }
+
+// The vector as a number.
+pub spec fn Vector.value(self) -> Int { @low_value(1024) }
+
+// The same, counting only the lowest bits.
+pub spec fn Vector.low_value(self, bits: Int) -> Int {
+  claim 0 <= result < big.power(2, bits)
+
+  if bits <= 0 { return 0 }
+  @low_value(bits - 1) + if @bit(bits - 1) { big.power(2, bits - 1) } else { 0 }
+}

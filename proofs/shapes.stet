@@ -66,3 +66,23 @@ proof fn word_of_xor(shape: Shape, a: Vector, b: Vector, index: Size) {
 
   words.same_bits(word, sum)
 }
+
+proof fn number_is_value(shape: Shape, state: [u64]) {
+  require shape.fits(state)
+  claim shape.number(state) == shape.join(state).value()
+
+  number_of_first_words(shape, state, shape.words)
+  vectors.fits_by_value(shape.join(state), shape.bits(), 1024)
+}
+
+proof fn number_of_first_words(shape: Shape, state: [u64], n: Int) {
+  require shape.fits(state), 0 <= n <= shape.words
+  claim shape.number(state[..n]) == shape.join(state).low_value(n * shape.width)
+
+  if n > 0 {
+    number_of_first_words(shape, state, n - 1)
+    word_of_join(shape, state, n - 1)
+    words.masking_keeps(state[n - 1], shape.width)
+    vectors.value_of_run(shape.join(state), (n - 1) * shape.width, state[n - 1], shape.width)
+  }
+}

@@ -64,6 +64,12 @@ fn Shape.word_of(self, vector: Vector, index: Size) -> u64 {
   word
 }
 
+// The state as one number.
+pub spec fn Shape.number(self, state: [u64]) -> Int {
+  last = state.last() else return 0
+  @number(state[..state.size - 1]) + big.power(2, (state.size - 1) * @width) * last
+}
+
 // A bit of the state, when it's read as one number.
 pub spec fn Shape.bit(self, state: [u64], position: Int) -> Bool {
   0 <= position and has_bit(state.get(position / @width) else 0, position % @width)

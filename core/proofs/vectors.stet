@@ -26,3 +26,65 @@ pub proof fn bit_of_limb(vector: Vector, limb: Int, bit: Int) {
 pub proof fn zero_has_no_bits() {
   claim every i in 0..1024 { not zero.bit(i) } by { unfold zero.bit(i) }
 }
+
+// A run of a vector's bits adds the word that they make, at their place.
+pub proof fn value_of_run(vector: Vector, start: Int, word: u64, width: words.BitCount) {
+  require 0 <= start, every i in 0..width { has_bit(word, i) == vector.bit(start + i) }
+  claim vector.low_value(start + width)
+    == vector.low_value(start) + big.power(2, start) * (word & words.ones(width))
+
+  if width > 0 {
+    value_of_run(vector, start, word, width - 1)
+    one_more_place(word, width - 1)
+    big.exponents_add(2, start, width - 1)
+    big.power_of_two_is_shift(width - 1)
+  }
+}
+
+proof fn one_more_place(word: u64, bit: words.Bit) {
+  claim (word & words.ones(bit + 1))
+    == (word & words.ones(bit)) + (if has_bit(word, bit) { 1 << bit } else { 0 }) by bits
+}
+
+// A vector fits a length just if it's below that power of two.
+pub proof fn fits_by_value(vector: Vector, length: Length, n: Int) {
+  require length <= n <= 1024
+  claim (vector.low_value(n) < big.power(2, length)) == every i in length..n { not vector.bit(i) }
+  claim if every i in length..n { not vector.bit(i) } {
+    vector.low_value(n) == vector.low_value(length)
+  }
+
+  if n > length {
+    fits_by_value(vector, length, n - 1)
+    big.power_of_two_is_monotonic(length, n - 1)
+  }
+}
+
+// The highest of the lowest few bits in which two vectors differ, or -1 if there's none.
+pub spec fn top_difference(a: Vector, b: Vector, count: Int) -> Int {
+  require 0 <= count <= 1024
+  claim -1 <= result < count and (result < 0 or a.bit(result) != b.bit(result))
+  claim every i in 0..count { i <= result or a.bit(i) == b.bit(i) }
+
+  if count == 0 { return -1 }
+  if a.bit(count - 1) != b.bit(count - 1) { count - 1 } else { top_difference(a, b, count - 1) }
+}
+
+// Of two vectors, the larger is the one with the highest bit in which they differ.
+pub proof fn top_difference_decides(a: Vector, b: Vector, n: Int) {
+  require 0 <= n <= 1024
+
+  spec top = top_difference(a, b, n)
+  claim (a.low_value(n) == b.low_value(n)) == (top < 0)
+  claim (a.low_value(n) < b.low_value(n)) == (top >= 0 and b.bit(top))
+
+  if n > 0 { top_difference_decides(a, b, n - 1) }
+}
+
+pub proof fn same_value(a: Vector, b: Vector) {
+  require a.value() == b.value()
+  claim a == b
+
+  top_difference_decides(a, b, 1024)
+  same_bits(a, b)
+}
