@@ -68,20 +68,34 @@ pub fn Vector.lowest(self) -> Position? {
 
 // The number's lowest 1,024 bits.
 pub fn from_nat(number: big.Nat) -> Vector {
+  claim if number.value() < big.power(2, 1024) { result.value() == number.value() } by {
+    value_of_limbs(result, 16)
+    big.pow256_is_power_of_two(128)
+    prove result.limbs[..16] == number.low_limbs(16)
+  }
+
   digits = number.low_limbs(16)
   var limbs = zero.limbs
   for i in 0..16 { limbs[i] = digits[i] }
   Vector { limbs }
 }
 
-pub fn Vector.to_nat(self) -> big.Nat { big.Nat.from_limbs(@limbs) }
+pub fn Vector.to_nat(self) -> big.Nat {
+  claim result.value() == @value() by { value_of_limbs(self, 16) }
+
+  big.Nat.from_limbs(@limbs)
+}
 
 // The vector whose bit i is this one's bit at positions[i].
 pub fn Vector.gather(self, positions: [Position]) -> Vector {
   require positions.size <= 1024
+  claim every i in 0..1024 { result.bit(i) == (i < positions.size and @bit(positions[i])) }
 
+  proof zero_has_no_bits()
   var gathered = zero
   for i, position in positions {
+    invariant every j in 0..1024 { gathered.bit(j) == (j < i and @bit(positions[j])) }
+
     if @has(position) { gathered.set(i) }
   }
 

@@ -88,3 +88,21 @@ pub proof fn same_value(a: Vector, b: Vector) {
   top_difference_decides(a, b, 1024)
   same_bits(a, b)
 }
+
+proof fn value_of_limbs(vector: Vector, n: Int) {
+  require 0 <= n <= 16
+  claim vector.low_value(64 * n) == big.limbs_value(vector.limbs[..n])
+
+  if n > 0 {
+    limb = vector.limbs[n - 1]
+    value_of_limbs(vector, n - 1)
+    prove every bit in 0..64 { has_bit(limb, bit) == vector.bit(64 * (n - 1) + bit) } by {
+      bit_of_limb(vector, n - 1, bit)
+    }
+
+    value_of_run(vector, 64 * (n - 1), limb, 64)
+    words.masking_keeps(limb, 64)
+    big.prefix_value_step(vector.limbs, n - 1)
+    big.limb_place_value(n - 1)
+  }
+}

@@ -90,3 +90,46 @@ pub proof fn image_by_product(
     image_of_xor(second, partial_image(first, vector, n - 1), first[n - 1], second.size)
   }
 }
+
+// An image by an echelon basis shows its choice at the columns' top bits.
+pub proof fn image_at_top(columns: [Vector], tops: [Position], choice: Vector, at: Int, n: Int) {
+  require 0 <= n <= columns.size, is_echelon(columns, tops, 1024), 0 <= at < tops.size
+  claim partial_image(columns, choice, n).bit(tops[at]) == (at < n and choice.bit(at))
+
+  vectors.zero_has_no_bits()
+  if n > 0 { image_at_top(columns, tops, choice, at, n - 1) }
+}
+
+// Choices that agree after one column give images that agree above its top bit.
+pub proof fn images_agree_above(
+  columns: [Vector],
+  tops: [Position],
+  a: Vector,
+  b: Vector,
+  at: Int,
+  n: Int,
+) {
+  require 0 <= n <= columns.size, is_echelon(columns, tops, 1024), 0 <= at < tops.size
+  require every i in at + 1..n { a.bit(i) == b.bit(i) }
+  claim every i in tops[at] + 1..1024 {
+    partial_image(columns, a, n).bit(i) == partial_image(columns, b, n).bit(i)
+  }
+
+  if n > 0 { images_agree_above(columns, tops, a, b, at, n - 1) }
+}
+
+// A matrix that turns each of another's columns into zero does so to each of its images.
+pub proof fn image_is_canceled(second: [Vector], first: [Vector], vector: Vector, n: Int) {
+  require 0 <= n <= first.size <= 1024, second.size <= 1024
+  require every column in first { image(second, column) == vectors.zero }
+  claim image(second, partial_image(first, vector, n)) == vectors.zero
+
+  vectors.zero_has_no_bits()
+  if n == 0 {
+    image_of_zero(second, vectors.zero, second.size)
+  } else {
+    image_is_canceled(second, first, vector, n - 1)
+    image_of_xor(second, partial_image(first, vector, n - 1), first[n - 1], second.size)
+    same_bits(vectors.zero.xor(vectors.zero), vectors.zero)
+  }
+}
