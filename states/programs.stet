@@ -57,9 +57,11 @@ pub fn StateProgram.to_c(self, name: Str) -> Text {
 
 // Whether the operations only name words and temporaries that exist.
 pub fn StateProgram.is_well_formed(self) -> Bool {
-  @operations.all(operation => {
-    @has(operation.target) and operation.operands.all(operand => @has(operand.source))
-  })
+  @operations.all(operation => @can_do(operation))
+}
+
+fn StateProgram.can_do(self, operation: StateOperation) -> Bool {
+  @has(operation.target) and operation.operands.all(operand => @has(operand.source))
 }
 
 fn StateProgram.has(self, variable: Variable) -> Bool {
@@ -80,43 +82,94 @@ fn Variable.slot(self, shape: Shape) -> Int {
 // Does the operations to a state.
 pub fn StateProgram.run(self, state: [u64]) -> List<u64> {
   require @is_well_formed(), @shape.fits(state)
+  claim never panics
+  claim result == @output(state)
 
   var values = state + List.filled(@temporaries, u64(0))
-  for operation in @operations {
-    values[operation.target.slot(@shape)] = operation.value(values, @shape)
+  for at, operation in @operations {
+    invariant @stores(values, after_operations(@operations[..at], state, @shape.width))
+
+    values[operation.target.slot(@shape)] = @value_of(operation, values)
   }
 
   values[..@shape.words]
 }
 
-fn StateOperation.value(self, values: [u64], shape: Shape) -> u64 {
-  var total = @constant & ones(shape.width)
-  for operand in @operands {
-    total ^= operand.term.value(values[operand.source.slot(shape)], shape.width)
+fn StateProgram.value_of(self, operation: StateOperation, values: [u64]) -> u64 {
+  proved require @can_do(operation), values.size == @shape.words + @temporaries
+  proved require every value in values { fits(value, @shape.width) }
+  claim every machine: Machine {
+    if @stores(values, machine) { result == machine.result_of(operation) }
   }
 
-  total
+  var total: u64 = 0
+  for at, operand in operation.operands {
+    invariant every machine: Machine {
+      if @stores(values, machine) { total == machine.sum_of(operation.operands[..at]) }
+    }
+
+    total ^= operand.term.value(values[operand.source.slot(@shape)], @shape.width)
+  }
+
+  total ^ (operation.constant & ones(@shape.width))
 }
 
 // The map that the operations come to.
 pub fn StateProgram.to_map(self) -> StateMap {
   require @is_well_formed()
+  claim never panics
+  claim @reproduces(result)
 
   var variables = state_words(@shape) + List.filled(@temporaries, constant_word(@shape, 0))
-  for operation in @operations {
-    variables[operation.target.slot(@shape)] = operation.word(variables, @shape)
+  for at, operation in @operations {
+    invariant variables.size == @shape.words + @temporaries
+    invariant every word in variables { word.shape == @shape }
+    invariant every state: List<u64> {
+      if @shape.fits(state) {
+        @stands_for(variables, state, after_operations(@operations[..at], state, @shape.width))
+      }
+    }
+
+    variables[operation.target.slot(@shape)] = @word_of(operation, variables)
   }
 
-  from_words(variables[..@shape.words])
+  map = from_words(variables[..@shape.words])
+  prove every state: List<u64> {
+    if @shape.fits(state) { @output(state) == map.output(state) }
+  } by {
+    if @shape.fits(state) { words_give_the_output(self, variables, map, state) }
+  }
+
+  map
 }
 
-fn StateOperation.word(self, variables: [StateWord], shape: Shape) -> StateWord {
-  var total = constant_word(shape, @constant & ones(shape.width))
-  for operand in @operands {
-    total = total.add(variables[operand.source.slot(shape)].then_term(operand.term))
+fn StateProgram.word_of(self, operation: StateOperation, variables: [StateWord]) -> StateWord {
+  proved require @can_do(operation), variables.size == @shape.words + @temporaries
+  proved require every word in variables { word.shape == @shape }
+  claim result.shape == @shape
+  claim every state: List<u64> {
+    every machine: Machine {
+      if @stands_for(variables, state, machine) {
+        result.output(state) == machine.result_of(operation)
+      }
+    }
   }
 
-  total
+  var total = constant_word(@shape, 0)
+  for at, operand in operation.operands {
+    invariant total.shape == @shape
+    invariant every state: List<u64> {
+      every machine: Machine {
+        if @stands_for(variables, state, machine) {
+          total.output(state) == machine.sum_of(operation.operands[..at])
+        }
+      }
+    }
+
+    total = total.add(variables[operand.source.slot(@shape)].then_term(operand.term))
+  }
+
+  total.add(constant_word(@shape, operation.constant & ones(@shape.width)))
 }
 
 // How many shifts, rotations, masks and exclusive-ors the operations have. A copy has none.
@@ -129,4 +182,17 @@ pub fn StateProgram.instruction_count(self) -> Int {
 // The terms and the constant, without the variables.
 fn StateOperation.on_one_word(self) -> Operation {
   Operation { terms: @operands.map(operand => operand.term), constant: @constant }
+}
+
+// What `run` returns.
+pub spec fn StateProgram.output(self, state: [u64]) -> [u64] {
+  machine = after_operations(@operations, state, @shape.width)
+  range_list(0, @shape.words).map(index => machine.get(:word(index)))
+}
+
+// Whether the program gives the map's output for every state.
+pub spec fn StateProgram.reproduces(self, map: StateMap) -> Bool {
+  @shape == map.shape and @is_well_formed() and every state: List<u64> {
+    if @shape.fits(state) { @output(state) == map.output(state) }
+  }
 }
