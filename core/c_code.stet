@@ -18,6 +18,12 @@ pub fn type_name(width: Width) -> Text { "uint{type_width(width)}_t" }
 
 // The shifts, rotations, masks and exclusive-ors in the operations' statements.
 pub fn instruction_count(list: [Operation], width: Width) -> Int {
+  claim if every operation in list {
+    operation.terms == [terms.whole_word(width)] and operation.constant == 0
+  } {
+    result == 0
+  }
+
   claim result <= 3 * list.sum(operation => operation.terms.size)
 
   var count = 0
