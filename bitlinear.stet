@@ -79,9 +79,7 @@ pub fn from_columns(columns: [u64], constant: u64 = 0) -> LinearMap {
   claim result.width == columns.size
   claim result.columns() == columns and result.constant == constant
   claim result.output(0) == constant
-  claim every i, column in columns { result.output(unit(i)) == column ^ constant } by {
-    matrix.image_of_unit(result.matrix, i, 64)
-  }
+  claim every i, column in columns { result.output(unit(i)) == column ^ constant }
 
   var padded = matrix.zero
   for i, column in columns { padded[i] = column }

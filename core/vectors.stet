@@ -19,34 +19,25 @@ pub const zero = Vector { limbs: [0; 16] }
 pub fn unit(position: Position) -> Vector {
   claim every i in 0..1024 { result.bit(i) == (i == position) }
 
-  proof zero_has_no_bits()
   var vector = zero
   vector.set(position)
   vector
 }
 
 pub fn Vector.has(self, position: Position) -> Bool {
-  claim result == @bit(position) by { unfold @bit(position) }
+  claim result == @bit(position)
 
   (@limbs[position / 64] >> (position % 64)) & 1 == 1
 }
 
 pub fn Vector.set(edit self, position: Position) {
-  claim every i in 0..1024 { @bit(i) == (i == position or (old self).bit(i)) } by {
-    unfold @bit(i)
-    unfold (old self).bit(i)
-  }
+  claim every i in 0..1024 { @bit(i) == (i == position or (old self).bit(i)) }
 
   @limbs[position / 64] |= u64(1) << (position % 64)
 }
 
 pub inline fn Vector.xor(self, other: Vector) -> Vector {
-  claim every i in 0..1024 { result.bit(i) == (@bit(i) != other.bit(i)) } by {
-    unfold result.bit(i)
-    unfold @bit(i)
-    unfold other.bit(i)
-    words.bit_of_xor(@limbs[i / 64], other.limbs[i / 64], i % 64)
-  }
+  claim every i in 0..1024 { result.bit(i) == (@bit(i) != other.bit(i)) }
 
   var limbs = @limbs
   for i in 0..16 { limbs[i] ^= other.limbs[i] }
@@ -55,9 +46,7 @@ pub inline fn Vector.xor(self, other: Vector) -> Vector {
 
 // The position of the lowest bit that's set, or none for zero.
 pub fn Vector.lowest(self) -> Position? {
-  claim if result is some(position) { @bit(position) } else { self == zero } by {
-    if result is some(position) { bit_of_limb(self, position / 64, position % 64) }
-  }
+  claim if result is some(position) { @bit(position) } else { self == zero }
 
   for i, limb in @limbs {
     if limb != 0 { return 64 * i + limb.trailing_zeros() }
@@ -70,7 +59,6 @@ pub fn Vector.lowest(self) -> Position? {
 pub fn from_nat(number: big.Nat) -> Vector {
   claim if number.value() < big.power(2, 1024) { result.value() == number.value() } by {
     value_of_limbs(result, 16)
-    big.pow256_is_power_of_two(128)
     prove result.limbs[..16] == number.low_limbs(16)
   }
 
@@ -91,11 +79,8 @@ pub fn Vector.gather(self, positions: [Position]) -> Vector {
   require positions.size <= 1024
   claim every i in 0..1024 { result.bit(i) == (i < positions.size and @bit(positions[i])) }
 
-  proof zero_has_no_bits()
   var gathered = zero
   for i, position in positions {
-    invariant every j in 0..1024 { gathered.bit(j) == (j < i and @bit(positions[j])) }
-
     if @has(position) { gathered.set(i) }
   }
 

@@ -34,10 +34,12 @@ pub fn reduce(columns: [Vector]) -> Reduction {
   for bit, column in columns {
     invariant reduction.covers(columns, bit)
 
-    // Each bit so far added a pivot or was lost, and no pivot is ever missed again. So if none is
-    // lost, every bit is a pivot, and nothing is missed.
-    invariant is_pivot.size == columns.size and is_pivot.count_of(true) + reduction.lost.size == bit
+    // No pivot is ever missed again.
     invariant all_lack(reduction.missed, is_pivot)
+
+    // Each bit so far added a pivot or was lost. So if none is lost, every bit is a pivot, and
+    // nothing is missed.
+    invariant is_pivot.size == columns.size and is_pivot.count_of(true) + reduction.lost.size == bit
 
     spec before = reduction
     input = vectors.unit(bit).xor(times(reduction.undo, column))

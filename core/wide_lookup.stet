@@ -31,11 +31,7 @@ simd fn times(sums: [[Vector; 16]], vector: Vector) -> Vector {
   claim result == partial_sum(sums, vector, sums.size)
 
   var total = vectors.zero
-  for group in 0..sums.size {
-    invariant total == partial_sum(sums, vector, group)
-
-    total = total.xor(sums[group][digit_of(vector, group)])
-  }
+  for group in 0..sums.size { total = total.xor(sums[group][digit_of(vector, group)]) }
 
   total
 }
@@ -58,8 +54,6 @@ inline fn digit_image(columns: [Vector], group: Group, digit: Digit) -> Vector {
 
   var total = vectors.zero
   for bit in 0..4 {
-    invariant total == digit_sum(columns, group, digit, bit)
-
     if (digit >> bit) & 1 == 1 and 4 * group + bit < columns.size {
       total = total.xor(columns[4 * group + bit])
     }

@@ -13,8 +13,6 @@ pub fn times(columns: [Vector], vector: Vector) -> Vector {
 
   var total = vectors.zero
   for i, column in columns {
-    invariant total == partial_image(columns, vector, i)
-
     if vector.has(i) { total = total.xor(column) }
   }
 
@@ -28,11 +26,8 @@ pub fn row(columns: [Vector], position: Position) -> Vector {
     result.bit(i) == (i < columns.size and columns[i].bit(position))
   }
 
-  proof vectors.zero_has_no_bits()
   var found = vectors.zero
   for i, column in columns {
-    invariant every j in 0..1024 { found.bit(j) == (j < i and columns[j].bit(position)) }
-
     if column.has(position) { found.set(i) }
   }
 

@@ -51,17 +51,6 @@ spec fn StateWord.depends_on(self, index: Int) -> Bool {
   any i in index * @shape.width..(index + 1) * @shape.width { (@columns.get(i) else 0) != 0 }
 }
 
-proof fn block_is_zero(word: StateWord, block: LinearMap, index: Int) {
-  require block.is_block_of(word, index)
-  claim word.depends_on(index) == (block.matrix != matrix.zero)
-
-  unfold word.depends_on(index)
-  start = index * block.width
-  prove every i in start..start + block.width {
-    (word.columns.get(i) else 0) == block.matrix[i - start]
-  }
-}
-
 proof fn one_more_block(
   word: StateWord,
   block: LinearMap,
@@ -80,11 +69,7 @@ proof fn one_more_block(
 
   picked_from_block(word, block, state, index, block.width)
   matrix.image_of_narrow_word(block.matrix, state[index], block.width, 64)
-  block_is_zero(word, block, index)
-  if not word.depends_on(index) {
-    matrix.image_by_zero(block.matrix, state[index])
-    matrix.image_by_zero(block.matrix, machine.get(sources[index]))
-  }
+  if not word.depends_on(index) { matrix.image_by_zero(block.matrix, state[index]) }
 }
 
 // Whether the first few words have their new values, and the rest can still be worked out.
@@ -153,53 +138,6 @@ proof fn whole_word_is_a_copy(operation: StateOperation, source: Variable, width
     if machine.width == width { machine.result_of(operation) == machine.get(source) }
   } by {
     words.masking_keeps(machine.get(source), machine.width)
-    unfold machine.sum_of(operation.operands) 2
-  }
-}
-
-proof fn word_is_kept(
-  list: [StateOperation],
-  outputs: [StateWord],
-  sources: [Variable],
-  index: Size,
-  shape: Shape,
-) {
-  require index < shape.words,
-    is_partway(list, outputs, sources, index, shape),
-    outputs[index].shape == shape
-  require every state: List<u64> {
-    if shape.fits(state) { outputs[index].output(state) == state[index] }
-  }
-
-  claim is_partway(list, outputs, sources, index + 1, shape)
-}
-
-proof fn word_is_replaced(
-  list: [StateOperation],
-  outputs: [StateWord],
-  sources: [Variable],
-  index: Size,
-  shape: Shape,
-  operation: StateOperation,
-) {
-  require index < shape.words, is_partway(list, outputs, sources, index, shape)
-  require operation.target == :word(index), operation.gives(outputs[index], sources)
-  require every at, source in sources { at == index or source != :word(index) }
-  require every later in index + 1..outputs.size { not outputs[later].depends_on(index) }
-  claim is_partway(list + [operation], outputs, sources, index + 1, shape)
-
-  prove every state: List<u64> {
-    if shape.fits(state) {
-      after_operations(list + [operation], state, shape.width)
-        .is_partway(outputs, sources, state, index + 1)
-    }
-  } by {
-    if shape.fits(state) {
-      machine = after_operations(list, state, shape.width)
-      one_more_operation(list, operation, state, shape.width)
-      prove outputs[index].can_be_read(sources, state, machine)
-      machine_after_replacing(machine, outputs, sources, state, index, operation)
-    }
   }
 }
 
@@ -230,24 +168,11 @@ proof fn word_is_saved(
   } by {
     if shape.fits(state) {
       machine = after_operations(list, state, shape.width)
-      one_more_operation(list, saving, state, shape.width)
-      one_more_operation(list + [saving], operation, state, shape.width)
+
+      // Once the later words read the saved copy, replacing the word can't affect them.
       machine_after_saving(machine, outputs, sources, state, index, saving)
-      machine_after_replacing(machine.after(saving), outputs, moved, state, index, operation)
     }
   }
-}
-
-proof fn one_more_operation(
-  list: [StateOperation],
-  operation: StateOperation,
-  state: [u64],
-  width: Width,
-) {
-  claim identical(
-    after_operations(list + [operation], state, width),
-    after_operations(list, state, width).after(operation),
-  )
 }
 
 proof fn machine_after_saving(
@@ -266,24 +191,6 @@ proof fn machine_after_saving(
   claim outputs[index].can_be_read(sources, state, machine.after(saving))
   claim machine.after(saving)
     .is_partway(outputs, sources.with_item_at(index, saving.target), state, index)
-}
-
-proof fn machine_after_replacing(
-  machine: Machine,
-  outputs: [StateWord],
-  sources: [Variable],
-  state: [u64],
-  index: Size,
-  operation: StateOperation,
-) {
-  require index < outputs.size, machine.is_partway(outputs, sources, state, index)
-  require operation.target == :word(index),
-    machine.result_of(operation) == outputs[index].output(state)
-  require every later in index + 1..outputs.size {
-    every at, source in sources { source != :word(index) or not outputs[later].depends_on(at) }
-  }
-
-  claim machine.after(operation).is_partway(outputs, sources, state, index + 1)
 }
 
 proof fn all_words_are_replaced(

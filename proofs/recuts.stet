@@ -25,11 +25,9 @@ proof fn same_number_in_same_out(a: StateMap, b: StateMap, a_state: [u64], b_sta
     a.shape.number(a_state) == b.shape.number(b_state)
   claim a.shape.number(a.output(a_state)) == b.shape.number(b.output(b_state))
 
+  // States that are the same number are joined into the same vector, which is all a matrix sees.
   number_is_value(a.shape, a_state)
-  number_is_value(b.shape, b_state)
   vectors.same_value(a.shape.join(a_state), b.shape.join(b_state))
-  number_is_value(a.shape, a.output(a_state))
-  number_is_value(b.shape, b.output(b_state))
 }
 
 // A map that agrees with a LinearMap as a state of one word agrees with it in any shape.
@@ -55,7 +53,6 @@ proof fn agrees_by_one_word(map: StateMap, single: StateMap, linear: LinearMap) 
       number_is_value(map.shape, state)
       vectors.fits_by_value(map.shape.join(state), linear.width, 1024)
       big.power_of_two_is_shift(linear.width)
-      prove single.shape.fits([word])
       number_of_one_word(single.shape, [word])
       number_of_one_word(single.shape, single.output([word]))
     }

@@ -10,19 +10,9 @@ proof fn position_of(shape: Shape, index: Int, bit: Int) {
   claim position / shape.width == index and position % shape.width == bit
 }
 
-proof fn word_and_bit_of(shape: Shape, position: Int) {
-  require 0 <= position < shape.bits()
-  claim 0 <= position / shape.width < shape.words
-  claim position / shape.width * shape.width + position % shape.width == position
-}
-
 proof fn cut_and_join(shape: Shape, vector: Vector) {
   require vector.fits(shape.bits())
   claim shape.join(shape.state_of(vector)) == vector
-
-  prove every i in 0..shape.bits() { shape.bit(shape.state_of(vector), i) == vector.bit(i) } by {
-    word_and_bit_of(shape, i)
-  }
 
   vectors.same_bits(shape.join(shape.state_of(vector)), vector)
 }
@@ -43,13 +33,6 @@ proof fn word_of_join(shape: Shape, state: [u64], index: Size) {
 
   spec word = shape.word_of(shape.join(state), index)
   claim word == state[index]
-
-  prove every bit in 0..64 { has_bit(word, bit) == has_bit(state[index], bit) } by {
-    if bit < shape.width { position_of(shape, index, bit) }
-    words.bit_of_low_part(state[index], shape.width, bit)
-  }
-
-  words.same_bits(word, state[index])
 }
 
 proof fn word_of_xor(shape: Shape, a: Vector, b: Vector, index: Size) {
@@ -58,13 +41,6 @@ proof fn word_of_xor(shape: Shape, a: Vector, b: Vector, index: Size) {
   spec word = shape.word_of(a.xor(b), index)
   spec sum = shape.word_of(a, index) ^ shape.word_of(b, index)
   claim word == sum
-
-  prove every bit in 0..64 { has_bit(word, bit) == has_bit(sum, bit) } by {
-    if bit < shape.width { position_of(shape, index, bit) }
-    words.bit_of_xor(shape.word_of(a, index), shape.word_of(b, index), bit)
-  }
-
-  words.same_bits(word, sum)
 }
 
 proof fn number_is_value(shape: Shape, state: [u64]) {
@@ -81,7 +57,6 @@ proof fn number_of_first_words(shape: Shape, state: [u64], n: Int) {
 
   if n > 0 {
     number_of_first_words(shape, state, n - 1)
-    word_of_join(shape, state, n - 1)
     words.masking_keeps(state[n - 1], shape.width)
     vectors.value_of_run(shape.join(state), (n - 1) * shape.width, state[n - 1], shape.width)
   }

@@ -29,11 +29,9 @@ proof fn first_state_is_held(inputs: StateInputs) {
   spec state = inputs.shape.state_of(inputs.smallest)
   claim inputs.holds(state) and inputs.index(state) == 0
 
-  vectors.zero_has_no_bits()
   wide_matrix.image_of_zero(inputs.offsets, vectors.zero, inputs.dimension)
   vectors.same_bits(inputs.chosen(vectors.zero), inputs.smallest)
   chosen_state_is_held(inputs, vectors.zero)
-  vectors.fits_by_value(vectors.zero, 0, 1024)
 }
 
 proof fn larger_choice_is_larger(inputs: StateInputs, low: Vector, high: Vector) {

@@ -13,7 +13,6 @@ proof fn identity_keeps(map: StateMap, vector: Vector) {
   require every i, column in map.matrix { column == vectors.unit(i) }
   claim map.value(vector) == vector
 
-  vectors.zero_has_no_bits()
   wide_matrix.image_by_identity(map.matrix, vector, map.matrix.size)
   vectors.same_bits(map.value(vector), vector)
 }
@@ -63,7 +62,6 @@ proof fn values_chain(chain: StateMap, first: StateMap, second: StateMap, vector
 proof fn value_of_zero(map: StateMap) {
   claim map.value(vectors.zero) == map.offset
 
-  vectors.zero_has_no_bits()
   wide_matrix.image_of_zero(map.matrix, vectors.zero, map.matrix.size)
   vectors.same_bits(map.value(vectors.zero), map.offset)
 }
@@ -113,7 +111,6 @@ proof fn column_is_flipped(map: StateMap, position: Position) {
   spec column = map.shape.state_of(map.matrix[position])
   claim map.flips(position, column)
 
-  cut_and_join(map.shape, map.matrix[position])
   prove every i in 0..map.shape.bits() {
     map.is_dependency(position, i, map.shape.bit(column, i))
   } by {
@@ -125,7 +122,6 @@ proof fn output_of_zeros(map: StateMap) {
   spec zeros = range_list(0, map.shape.words).map(_ => u64(0))
   claim map.output(zeros) == map.shape.state_of(map.offset)
 
-  vectors.zero_has_no_bits()
   vectors.same_bits(map.shape.join(zeros), vectors.zero)
   value_of_zero(map)
 }
@@ -156,10 +152,8 @@ proof fn agreeing_state_maps_are_equal(a: StateMap, b: StateMap) {
 
   claim a == b
 
-  vectors.zero_has_no_bits()
   values_agree(a, b, vectors.zero)
   value_of_zero(a)
-  value_of_zero(b)
   prove every i in 0..a.matrix.size { a.matrix[i] == b.matrix[i] } by {
     values_agree(a, b, vectors.zero.xor(vectors.unit(i)))
     value_after_flip(a, vectors.zero, i)
@@ -184,9 +178,7 @@ proof fn is_collision(map: StateMap, input: Vector, bit: Position) {
   spec second = map.shape.state_of(input)
   claim first != second and map.output(first) == map.output(second)
 
-  vectors.zero_has_no_bits()
   cut_and_join(map.shape, vectors.zero)
-  cut_and_join(map.shape, input)
   wide_matrix.image_of_zero(map.matrix, vectors.zero, map.matrix.size)
 }
 

@@ -43,7 +43,6 @@ proof fn picked_after_matrix(after: [u64], before: [u64], step: Matrix, vector: 
   require every i, column in after { column == image(step, before[i]) }
   claim picked(after, vector, n) == image(step, picked(before, vector, n))
 
-  matrix.image_of_zero(step, 64)
   if n > 0 {
     picked_after_matrix(after, before, step, vector, n - 1)
     matrix.image_of_xor(step, picked(before, vector, n - 1), before[n - 1], 64)
@@ -59,7 +58,6 @@ proof fn picked_after_term(after: [u64], before: StateWord, term: Term, vector: 
   claim fits(picked(before.columns, vector, n), width)
     and picked(after, vector, n) == term.value(picked(before.columns, vector, n), width)
 
-  terms.value_fits(term, 0, width)
   picked_fits(before, vector, n)
   if n > 0 {
     picked_after_term(after, before, term, vector, n - 1)
@@ -88,7 +86,6 @@ proof fn picked_is_word_of_image(
 
   if n == 0 {
     vectors.zero_has_no_bits()
-    words.same_bits(map.shape.word_of(vectors.zero, index), 0)
   } else {
     picked_is_word_of_image(word, map, index, vector, n - 1)
     word_of_xor(

@@ -42,11 +42,7 @@ fn StateMap.word_by_word(self) -> StateProgram {
     invariant program.operations.sum(done => done.limit(@shape.width)) <= 3 * @shape.bits() * index
     invariant is_partway(program.operations, outputs, sources, index, @shape)
 
-    if output == inputs[index] {
-      proof word_is_kept(program.operations, outputs, sources, index, @shape)
-      continue
-    }
-
+    if output == inputs[index] { continue }
     operation = output.assignment(:word(index), sources)
     spec (before, old_sources) = (program.operations, sources)
     if outputs[index + 1..].any(later => later.reads(index)) {
@@ -55,8 +51,6 @@ fn StateMap.word_by_word(self) -> StateProgram {
       saving = copying(sources[index], :word(index), @shape.width)
       proof word_is_saved(before, outputs, old_sources, index, @shape, saving, operation)
       program.operations.push(saving)
-    } else {
-      proof word_is_replaced(before, outputs, sources, index, @shape, operation)
     }
 
     program.operations.push(operation)
@@ -76,7 +70,6 @@ fn StateWord.assignment(self, target: Variable, sources: [Variable]) -> StateOpe
   var operands = List<Operand>()
   for index, source in sources {
     invariant operands.size <= index * @shape.width <= @columns.size
-    invariant every operand in operands { sources.has(operand.source) }
     invariant every state: List<u64> {
       every machine: Machine {
         if @can_be_read(sources, state, machine) {
@@ -87,7 +80,6 @@ fn StateWord.assignment(self, target: Variable, sources: [Variable]) -> StateOpe
 
     block = @block(index)
     added = block.operands(source)
-    proof position_of(@shape, index, @shape.width - 1)
     prove every state: List<u64> {
       every machine: Machine {
         if @can_be_read(sources, state, machine) {
@@ -113,13 +105,12 @@ fn StateWord.block(self, index: Size) -> LinearMap {
   require index < @shape.words
   claim result.is_block_of(self, index)
 
-  proof position_of(@shape, index, @shape.width - 1)
   from_columns(@columns[index * @shape.width..(index + 1) * @shape.width])
 }
 
 fn StateWord.reads(self, index: Size) -> Bool {
   require index < @shape.words
-  claim result == @depends_on(index) by { block_is_zero(self, @block(index), index) }
+  claim result == @depends_on(index)
 
   @block(index).matrix != matrix.zero
 }

@@ -83,10 +83,6 @@ pub fn StateInputs.get(self, index: big.Nat) -> List<u64>? {
   claim (result is not none) == (index.value() < big.power(2, @dimension))
   claim if result is some(state) { @holds(state) and @index(state) == index.value() }
 
-  proof if index.bit_length() > @dimension {
-    big.power_of_two_is_monotonic(@dimension, index.bit_length() - 1)
-  }
-
   if index.bit_length() > @dimension { return none }
   choice = vectors.from_nat(index)
   proof big.power_of_two_is_monotonic(index.bit_length(), @dimension)
@@ -105,12 +101,10 @@ pub proof fn states_come_smallest_first(inputs: StateInputs, a: [u64], b: [u64])
   low = inputs.shape.join(a).gather(inputs.free_bits)
   high = inputs.shape.join(b).gather(inputs.free_bits)
   number_is_value(inputs.shape, a)
-  number_is_value(inputs.shape, b)
   if low.value() < high.value() { larger_choice_is_larger(inputs, low, high) }
   if low.value() == high.value() {
     vectors.same_value(low, high)
     join_and_cut(inputs.shape, a)
-    join_and_cut(inputs.shape, b)
   }
 }
 

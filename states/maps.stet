@@ -35,7 +35,6 @@ pub fn state_identity(shape: Shape) -> StateMap {
     }
   }
 
-  proof vectors.zero_has_no_bits()
   StateMap { shape, matrix: wide_matrix.identity(shape.bits()), offset: vectors.zero }
 }
 
@@ -47,11 +46,7 @@ pub fn state_from_columns(shape: Shape, columns: [List<u64>], constant: [u64]) -
   claim never panics
   claim result.shape == shape
   claim result.constant() == constant by { join_and_cut(shape, constant) }
-  claim result.columns() == columns by {
-    prove every i, column in columns { shape.state_of(result.matrix[i]) == column } by {
-      join_and_cut(shape, column)
-    }
-  }
+  claim result.columns() == columns
 
   StateMap {
     shape,
@@ -125,10 +120,8 @@ pub fn StateMap.depends_on(self, output_word: Size, output_bit: Bit) -> List<u64
   } by {
     position_of(@shape, output_word, output_bit)
     entry_is_dependency(self, input, output_word * @shape.width + output_bit)
-    cut_and_join(@shape, wide_matrix.row(@matrix, output_word * @shape.width + output_bit))
   }
 
-  proof position_of(@shape, output_word, output_bit)
   @shape.cut(wide_matrix.row(@matrix, output_word * @shape.width + output_bit))
 }
 
@@ -170,7 +163,6 @@ pub fn StateMap.then(self, next: StateMap) -> StateMap {
     wide_matrix.image_fits(next.matrix, @matrix[i], @shape.bits())
   }
 
-  proof wide_matrix.image_fits(next.matrix, @offset, @shape.bits())
   StateMap {
     shape: @shape,
     matrix: product,

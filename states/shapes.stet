@@ -24,12 +24,10 @@ fn Shape.join(self, state: [u64]) -> Vector {
   require @fits(state)
   claim every i in 0..1024 { result.bit(i) == (i < @bits() and @bit(state, i)) }
 
-  proof vectors.zero_has_no_bits()
   var vector = vectors.zero
   for position in 0..@bits() {
     invariant every i in 0..1024 { vector.bit(i) == (i < position and @bit(state, i)) }
 
-    proof word_and_bit_of(self, position)
     if (state[position / @width] >> (position % @width)) & 1 == 1 { vector.set(position) }
   }
 
@@ -57,7 +55,6 @@ fn Shape.word_of(self, vector: Vector, index: Size) -> u64 {
       has_bit(word, i) == (i < bit and vector.bit(index * @width + i))
     }
 
-    proof position_of(self, index, bit)
     if vector.has(index * @width + bit) { word |= unit(bit) }
   }
 

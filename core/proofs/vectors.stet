@@ -7,10 +7,7 @@ pub proof fn same_bits(a: Vector, b: Vector) {
   claim a == b
 
   prove every limb in 0..16 { a.limbs[limb] == b.limbs[limb] } by {
-    prove every bit in 0..64 { has_bit(a.limbs[limb], bit) == has_bit(b.limbs[limb], bit) } by {
-      bit_of_limb(a, limb, bit)
-      bit_of_limb(b, limb, bit)
-    }
+    prove every bit in 0..64 { has_bit(a.limbs[limb], bit) == has_bit(b.limbs[limb], bit) }
 
     words.same_bits(a.limbs[limb], b.limbs[limb])
   }
@@ -19,12 +16,10 @@ pub proof fn same_bits(a: Vector, b: Vector) {
 pub proof fn bit_of_limb(vector: Vector, limb: Int, bit: Int) {
   require 0 <= limb < 16, 0 <= bit < 64
   claim vector.bit(64 * limb + bit) == has_bit(vector.limbs[limb], bit)
-
-  unfold vector.bit(64 * limb + bit)
 }
 
 pub proof fn zero_has_no_bits() {
-  claim every i in 0..1024 { not zero.bit(i) } by { unfold zero.bit(i) }
+  claim every i in 0..1024 { not zero.bit(i) }
 }
 
 // A run of a vector's bits adds the word that they make, at their place.
@@ -96,10 +91,6 @@ proof fn value_of_limbs(vector: Vector, n: Int) {
   if n > 0 {
     limb = vector.limbs[n - 1]
     value_of_limbs(vector, n - 1)
-    prove every bit in 0..64 { has_bit(limb, bit) == vector.bit(64 * (n - 1) + bit) } by {
-      bit_of_limb(vector, n - 1, bit)
-    }
-
     value_of_run(vector, 64 * (n - 1), limb, 64)
     words.masking_keeps(limb, 64)
     big.prefix_value_step(vector.limbs, n - 1)

@@ -22,10 +22,8 @@ pub proof fn input_is_recovered(r: Reduction, columns: [Vector], input: Vector, 
     every i in 0..1024 { image(r.undo, output).bit(i) == (i < n and input.bit(i)) }
   }
 
-  vectors.zero_has_no_bits()
   if n == 0 {
     wide_matrix.image_of_zero(r.undo, output, columns.size)
-    wide_matrix.image_of_zero(r.missed, output, columns.size)
   } else {
     before = wide_matrix.partial_image(columns, input, n - 1)
     input_is_recovered(r, columns, input, n - 1)
@@ -40,8 +38,6 @@ pub proof fn output_is_reached(r: Reduction, columns: [Vector], output: Vector) 
   require image(r.missed, output) == vectors.zero
   claim image(columns, image(r.undo, output)) == output
 
-  vectors.zero_has_no_bits()
-  prove r.splits(columns, output)
   same_bits(image(columns, image(r.undo, output)), output)
 }
 
@@ -51,7 +47,6 @@ pub proof fn undo_is_exact(r: Reduction, columns: [Vector], vector: Vector) {
   claim image(columns, image(r.undo, vector)) == vector
   claim image(r.undo, image(columns, vector)) == vector
 
-  vectors.zero_has_no_bits()
   wide_matrix.image_fits(r.missed, vector, 0)
   same_bits(image(r.missed, vector), vectors.zero)
   output_is_reached(r, columns, vector)
@@ -65,7 +60,6 @@ proof fn covers_at_first(r: Reduction, columns: [Vector]) {
   require r.missed.size == columns.size, every i, column in r.missed { column == vectors.unit(i) }
   claim r.covers(columns, 0)
 
-  vectors.zero_has_no_bits()
   prove every output: Vector { r.splits(columns, output) } by {
     wide_matrix.image_fits(r.undo, output, 0)
     wide_matrix.image_of_zero(columns, image(r.undo, output), columns.size)
@@ -83,7 +77,6 @@ proof fn next_input(r: Reduction, columns: [Vector], bit: Position, input: Vecto
   undo_lacks_lost_bits(r, columns, bit, columns[bit])
   wide_matrix.image_of_xor(columns, vectors.unit(bit), image(r.undo, columns[bit]), columns.size)
   wide_matrix.image_of_unit(columns, bit, columns.size)
-  prove r.splits(columns, columns[bit])
   same_bits(image(columns, input), image(r.missed, columns[bit]))
 }
 
@@ -102,11 +95,6 @@ proof fn covers_after_loss(
   claim r.covers(columns, bit + 1)
 
   next_input(before, columns, bit, input)
-  prove every output: Vector { r.splits(columns, output) } by {
-    prove before.splits(columns, output)
-  }
-
-  prove is_echelon(r.kernel, r.lost, bit + 1)
 }
 
 proof fn covers_after_pivot(
@@ -132,7 +120,6 @@ proof fn covers_after_pivot(
   next_input(before, columns, bit, input)
   wide_matrix.image_fits(before.missed, columns[bit], size)
   prove is_square(r.missed, size)
-  prove every column in r.undo { column.fits(bit + 1) and column.lacks(r.lost) }
   prove every vector: Vector { r.splits(columns, vector) } by {
     image_by_update(r.undo, before.undo, before.missed, pivot, input, vector, size)
     image_by_update(r.missed, before.missed, before.missed, pivot, output, vector, size)
@@ -147,8 +134,6 @@ proof fn covers_after_pivot(
     if i == bit {
       same_bits(image(r.undo, columns[i]), vectors.unit(i))
       same_bits(image(r.missed, columns[i]), vectors.zero)
-    } else {
-      prove before.has_taken_in(columns, i)
     }
   }
 }
@@ -173,7 +158,6 @@ proof fn image_by_update(
 
   claim wide_matrix.partial_image(updated, vector, n) == after
 
-  vectors.zero_has_no_bits()
   if n > 0 {
     image_by_update(updated, columns, selectors, bit, value, vector, n - 1)
   }

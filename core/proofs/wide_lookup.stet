@@ -48,7 +48,6 @@ proof fn one_more_digit(columns: [Vector], vector: Vector, group: Group, n: Int)
   spec added = digit_sum(columns, group, digit_of(vector, group), n)
   claim after == before.xor(added)
 
-  vectors.zero_has_no_bits()
   if n > 0 {
     one_more_digit(columns, vector, group, n - 1)
     bit_of_digit(vector, group, n - 1)
@@ -60,6 +59,4 @@ proof fn one_more_digit(columns: [Vector], vector: Vector, group: Group, n: Int)
 proof fn bit_of_digit(vector: Vector, group: Group, bit: Int) {
   require 0 <= bit < 4
   claim ((digit_of(vector, group) >> bit) & 1 == 1) == vector.bit(4 * group + bit)
-
-  vectors.bit_of_limb(vector, group / 16, 4 * (group % 16) + bit)
 }

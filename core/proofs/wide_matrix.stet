@@ -15,7 +15,6 @@ pub proof fn image_of_unit(columns: [Vector], bit: Position, n: Int) {
 
   if n > 0 {
     image_of_unit(columns, bit, n - 1)
-    vectors.zero_has_no_bits()
     same_bits(vectors.zero.xor(columns[n - 1]), columns[n - 1])
   }
 }
@@ -25,7 +24,6 @@ pub proof fn image_lacks(columns: [Vector], vector: Vector, bit: Position, n: In
   require 0 <= n <= columns.size <= 1024, every i in 0..n { not columns[i].bit(bit) }
   claim not partial_image(columns, vector, n).bit(bit)
 
-  vectors.zero_has_no_bits()
   if n > 0 { image_lacks(columns, vector, bit, n - 1) }
 }
 
@@ -44,7 +42,6 @@ pub proof fn image_by_identity(columns: [Vector], vector: Vector, n: Int) {
     partial_image(columns, vector, n).bit(i) == (i < n and vector.bit(i))
   }
 
-  vectors.zero_has_no_bits()
   if n > 0 { image_by_identity(columns, vector, n - 1) }
 }
 
@@ -55,7 +52,6 @@ pub proof fn image_by_sum(total: [Vector], a: [Vector], b: [Vector], vector: Vec
   spec sum = partial_image(a, vector, n).xor(partial_image(b, vector, n))
   claim partial_image(total, vector, n) == sum
 
-  vectors.zero_has_no_bits()
   if n > 0 { image_by_sum(total, a, b, vector, n - 1) }
   same_bits(partial_image(total, vector, n), sum)
 }
@@ -66,7 +62,6 @@ pub proof fn image_of_xor(columns: [Vector], a: Vector, b: Vector, n: Int) {
   spec sum = partial_image(columns, a, n).xor(partial_image(columns, b, n))
   claim partial_image(columns, a.xor(b), n) == sum
 
-  vectors.zero_has_no_bits()
   if n > 0 { image_of_xor(columns, a, b, n - 1) }
   same_bits(partial_image(columns, a.xor(b), n), sum)
 }
@@ -83,7 +78,6 @@ pub proof fn image_by_product(
   claim partial_image(product, vector, n) == image(second, partial_image(first, vector, n))
 
   if n == 0 {
-    vectors.zero_has_no_bits()
     image_of_zero(second, vectors.zero, second.size)
   } else {
     image_by_product(product, second, first, vector, n - 1)
@@ -96,7 +90,6 @@ pub proof fn image_at_top(columns: [Vector], tops: [Position], choice: Vector, a
   require 0 <= n <= columns.size, is_echelon(columns, tops, 1024), 0 <= at < tops.size
   claim partial_image(columns, choice, n).bit(tops[at]) == (at < n and choice.bit(at))
 
-  vectors.zero_has_no_bits()
   if n > 0 { image_at_top(columns, tops, choice, at, n - 1) }
 }
 
@@ -124,7 +117,6 @@ pub proof fn image_is_canceled(second: [Vector], first: [Vector], vector: Vector
   require every column in first { image(second, column) == vectors.zero }
   claim image(second, partial_image(first, vector, n)) == vectors.zero
 
-  vectors.zero_has_no_bits()
   if n == 0 {
     image_of_zero(second, vectors.zero, second.size)
   } else {

@@ -90,6 +90,4 @@ pub proof fn xor_self(a: u64, b: u64) {
 pub proof fn same_bits(a: u64, b: u64) {
   require every bit in 0..64 { has_bit(a, bit) == has_bit(b, bit) }
   claim a == b
-
-  same_low_bits(a, b, 64, 64)
 }
