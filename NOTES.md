@@ -1,7 +1,9 @@
 # Notes
 
 ## Open questions
-None.
+- What does a signed shift count as on a word that's narrower than its C type, such as 12 bits? The
+  ticket says one instruction. C has to move the top bit up first, and mask the result. For now the
+  two shifts count as one, as a rotation's do, and the mask counts as it does after a left shift.
 
 ## Rules that must always hold
 Each holds for a state of several words, just as it does for a word.
@@ -14,19 +16,27 @@ Each holds for a state of several words, just as it does for a word.
 6. The emitted operations reproduce the map on every word.
 7. How the bits are cut into words never changes an answer. Read as numbers, with word 0 lowest, the
    outputs, powers, inverses, dependencies, and the inputs and their order are the same.
+8. Read as a two's-complement number of its width, a word after a signed right shift by n is that
+   number divided by 2^n, rounded down.
+9. No map's list takes more instructions than it did before there was a signed shift.
 
 ## Other rules
 - The power 0 is the identity, even for a map with no inverse. For a negative power, raise the
   inverse.
-- A distance is at most 63. Within that, a shift by the width or more gives 0, and a rotation goes
-  by the remainder of its distance.
+- A distance is at most 63. Within that, a shift by the width or more gives 0, or if it's signed,
+  the top bit in every place. A rotation goes by the remainder of its distance.
 - A mask may have bits beyond the width, which make no difference. A map's constant or column may
   not. In a program that's written by hand, a constant's bits beyond the width are ignored.
 - Equal maps give the same program, however they were built, and the identity's has no operations.
 - A program needn't be the shortest. Of two, the shorter is the one with fewer instructions, and
-  then fewer statements. A rotation counts as one instruction, and copying a word as none.
+  then fewer statements. A rotation or a signed shift counts as one instruction, and copying a word
+  as none.
+- A map's program only has a signed shift if that saves an instruction. Otherwise it's the program
+  that the map had before there were signed shifts.
 - Printed C is for the narrowest of uint8_t to uint64_t that holds the word, and masks the left
-  shifts and rotations of a narrower word. It doesn't mask its argument.
+  shifts, signed shifts and rotations of a narrower word. It doesn't mask its argument.
+- A signed shift prints as `>>` on the signed type of the same size, with no branch or
+  multiplication.
 - A map prints as a row for each output bit, highest first, with its bit of the constant last.
   A state's map prints the same way, with the state read as one number.
 - A state has 1 to 32 words of one width, and at most 1,024 bits. Maps of different shapes are never
