@@ -7,7 +7,7 @@ pub type Operation = operations.Operation
 // A word after a `shift`, with only the bits of `mask` kept.
 pub type Term = terms.Term
 
-// `left(n)`, `right(n)` or `rotate_left(n)`, within the word's width.
+// `left(n)`, `right(n)`, `rotate_left(n)` or `right_signed(n)`, within the word's width.
 pub type Shift = terms.Shift
 
 // Operations to do in order, on a word of this width.

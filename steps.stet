@@ -26,6 +26,14 @@ pub fn LinearMap.shift_right(self, distance: Distance) -> LinearMap {
   @then_term(Term { shift: :right(distance), mask: every_bit })
 }
 
+// Then `x >>= distance` as if x were signed, which fills with copies of the word's top bit.
+pub fn LinearMap.shift_right_signed(self, distance: Distance) -> LinearMap {
+  claim never panics
+  claim result.width == @width
+
+  @then_term(Term { shift: :right_signed(distance), mask: every_bit })
+}
+
 // Then moves each bit up, and those that pass the width come back in at the bottom.
 pub fn LinearMap.rotate_left(self, distance: Distance) -> LinearMap {
   claim never panics

@@ -1,6 +1,6 @@
 // Operations as C, on variables of the narrowest unsigned type that holds the word.
 import ./operations { Operation }
-import ./terms { Term }
+import ./terms { Distance, Term }
 import ./words { Width, every_bit, ones }
 
 // An operation with more operands than this is printed with one on each line.
@@ -78,11 +78,21 @@ fn expression(x: Str, term: Term, width: Width) -> Text {
       :left(distance) => "{x} << {distance}"
       :right(distance) => "{x} >> {distance}"
       :rotate_left(distance) => "({x} << {distance % width}) | ({x} >> {width - distance % width})"
+      :right_signed(distance) => signed_shift(x, distance, width)
     }
   }
 
   if not needs_mask(term, width) { return shifted }
   "{grouped(shifted)} & {literal(live_bits(term, width), width)}"
+}
+
+// A word that's narrower than its type is moved up first, so that its top bit is the sign.
+fn signed_shift(x: Str, distance: Distance, width: Width) -> Text {
+  spare = type_width(width) - width
+  raised = if spare == 0 { "{x}" } else { "({x} << {spare})" }
+
+  // Any greater distance gives the same word, and C doesn't define a shift by the type's width.
+  "(int{type_width(width)}_t){raised} >> {spare + min(distance, width - 1)}"
 }
 
 fn grouped(operand: Str) -> Text {
@@ -98,6 +108,7 @@ fn moves(term: Term, width: Width) -> Bool {
   match term.shift {
     :left(distance) | :right(distance) => distance != 0
     :rotate_left(distance) => distance % width != 0
+    :right_signed(distance) => distance != 0 and width > 1
   }
 }
 

@@ -7,8 +7,8 @@ part proofs/terms
 // How many places a word is shifted or rotated by.
 pub type Distance = Int where 0 <= it < 64
 
-// Shifts fill with zeros. Left is toward the high bits.
-pub type Shift = left(Distance) | right(Distance) | rotate_left(Distance)
+// Left is toward the high bits. A signed shift fills with the top bit, and the others with zeros.
+pub type Shift = left(Distance) | right(Distance) | rotate_left(Distance) | right_signed(Distance)
 
 // The word is shifted first, and then only the mask's bits are kept.
 pub data Term { shift: Shift, mask: u64 }
@@ -31,6 +31,7 @@ pub proof fn value_moves_bits(term: Term, word: u64, width: Width, bit: words.Bi
     :left(distance) => bit - distance
     :right(distance) => bit + distance
     :rotate_left(distance) => (bit - distance).floor_mod(width)
+    :right_signed(distance) => min(bit + distance, width - 1)
   }
 
   claim has_bit(term.value(word, width), bit)
@@ -45,6 +46,8 @@ fn Shift.move(self, word: u64, width: Width) -> u64 {
     :left(distance) => word <<% distance
     :right(distance) => word >> distance
     :rotate_left(distance) => rotated(word, distance % width, width)
+    :right_signed(distance) =>
+      (word >> distance) ^ if_set(word, width - 1, ~(ones(width) >> distance))
   }
 }
 

@@ -203,6 +203,13 @@ pub fn StateWord.shift_right(self, distance: Distance) -> StateWord {
   @then(identity(@shape.width).shift_right(distance))
 }
 
+pub fn StateWord.shift_right_signed(self, distance: Distance) -> StateWord {
+  claim never panics
+  claim result.is_after(self, identity(@shape.width).shift_right_signed(distance))
+
+  @then(identity(@shape.width).shift_right_signed(distance))
+}
+
 pub fn StateWord.rotate_left(self, distance: Distance) -> StateWord {
   claim never panics
   claim result.is_after(self, identity(@shape.width).rotate_left(distance))

@@ -11,7 +11,10 @@ pub fn random_word(edit rng: random.Rng, width: Width) -> u64 {
 // Every shift and rotation that a term can have, including those by the width or more.
 pub fn every_shift() -> List<Shift> {
   var shifts = List<Shift>()
-  for n in 0..64 { shifts.extend([:left(n), :right(n), :rotate_left(n)]) }
+  for n in 0..64 {
+    shifts.extend([:left(n), :right(n), :rotate_left(n), :right_signed(n)])
+  }
+
   shifts
 }
 
@@ -29,7 +32,7 @@ fn odd_word(edit rng: random.Rng, width: Width) -> u64 {
 
 pub fn random_operation(edit rng: random.Rng, width: Width) -> Operation {
   // The bare word prints differently, as `x ^= …`, so it should come up often.
-  shifts = every_shift() + List.filled(48, Shift.left(0))
+  shifts = every_shift() + List.filled(64, Shift.left(0))
   terms = List.filled_by(rng.below(6), _ => Term {
     shift: shifts[rng.below(shifts.size)],
     mask: odd_word(edit rng, width),

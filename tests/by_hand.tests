@@ -21,6 +21,7 @@ fn next_bit(bits: [Bool], operation: Operation, i: Int) -> Bool {
       :left(n) => i >= n and bits[i - n]
       :right(n) => i + n < bits.size and bits[i + n]
       :rotate_left(n) => bits[(i - n).floor_mod(bits.size)]
+      :right_signed(n) => if i + n < bits.size { bits[i + n] } else { bits[bits.size - 1] }
     }
   )
   (count % 2 == 1) != is_set(operation.constant, i)

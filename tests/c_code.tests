@@ -53,7 +53,23 @@ expect identity(1).to_program().to_c("f") == "uint8_t f(uint8_t x) \{\n  return 
 test "the instruction count is the number of operators in the text" (program: Program) {
   text = "{program}"
 
-  // A rotation is written as two shifts and a `|`, and counts as one.
-  shifts = text.count("<<") + text.count(">>") - text.count("|")
+  // A rotation is written as two shifts and a `|`, and counts as one. So does a narrow word's
+  // signed shift, which is written as `(int8_t)(x << 3) >> 4`.
+  shifts = text.count("<<") + text.count(">>") - text.count("|") - text.count("_t)(")
   expect program.instruction_count() == shifts + text.count("&") + text.count("^")
+}
+
+fn signed_shift(width: bitlinear.Width, distance: bitlinear.Distance, mask: u64) -> (Text, Int) {
+  term = Term { shift: :right_signed(distance), mask }
+  program = Program { width, operations: [Operation { terms: [term] }] }
+  ("{program}", program.instruction_count())
+}
+
+test signed_shift {
+  32, 4, 0xffffffff => ("x = (int32_t)x >> 4;", 1)
+  64, 63, 0x87      => ("x = ((int64_t)x >> 63) & 0x0000000000000087;", 2)
+  16, 40, 0xffff    => ("x = (int16_t)x >> 15;", 1)
+  8, 0, 0xff        => ("x = x;", 0)
+  12, 3, 0xfff      => ("x = ((int16_t)(x << 4) >> 7) & 0xfff;", 2)
+  1, 5, 1           => ("x = x;", 0)
 }

@@ -5,6 +5,7 @@ import ./samples { cut, is_set }
 pub type Step =
   | shift_left(Distance)
   | shift_right(Distance)
+  | shift_right_signed(Distance)
   | rotate_left(Distance)
   | rotate_right(Distance)
   | mask(u64)
@@ -18,6 +19,7 @@ pub fn chain(width: Width, steps: [Step]) -> LinearMap {
     map = match step {
       :shift_left(n) => map.shift_left(n)
       :shift_right(n) => map.shift_right(n)
+      :shift_right_signed(n) => map.shift_right_signed(n)
       :rotate_left(n) => map.rotate_left(n)
       :rotate_right(n) => map.rotate_right(n)
       :mask(mask) => map.mask(mask)
@@ -42,6 +44,7 @@ fn next_bit(bits: [Bool], step: Step, i: Int) -> Bool {
   match step {
     :shift_left(n) => i >= n and bits[i - n]
     :shift_right(n) => i + n < bits.size and bits[i + n]
+    :shift_right_signed(n) => if i + n < bits.size { bits[i + n] } else { bits[bits.size - 1] }
     :rotate_left(n) => bits[(i - n).floor_mod(bits.size)]
     :rotate_right(n) => bits[(i + n) % bits.size]
     :mask(mask) => bits[i] and is_set(mask, i)

@@ -32,6 +32,7 @@ fn as_steps(term: Term) -> List<Step> {
     :left(n) => [:shift_left(n), :mask(term.mask)]
     :right(n) => [:shift_right(n), :mask(term.mask)]
     :rotate_left(n) => [:rotate_left(n), :mask(term.mask)]
+    :right_signed(n) => [:shift_right_signed(n), :mask(term.mask)]
   }
 }
 
@@ -101,7 +102,8 @@ test "a state's instruction count is the number of operators in the text" (
   program = written(size.shape(), statements)
   text = "{program}"
 
-  // A rotation is written as two shifts and a `|`, and counts as one.
-  shifts = text.count("<<") + text.count(">>") - text.count("|")
+  // A rotation is written as two shifts and a `|`, and counts as one. So does a narrow word's
+  // signed shift, which is written as `(int8_t)(x << 3) >> 4`.
+  shifts = text.count("<<") + text.count(">>") - text.count("|") - text.count("_t)(")
   expect program.instruction_count() == shifts + text.count("&") + text.count("^")
 }

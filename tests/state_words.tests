@@ -22,6 +22,7 @@ fn changed(word: StateWord, change: Change) -> StateWord {
     :any_map(density, seed) => word.then(Sample { width, density, seed }.map())
     :step(:shift_left(n)) => word.shift_left(n)
     :step(:shift_right(n)) => word.shift_right(n)
+    :step(:shift_right_signed(n)) => word.shift_right_signed(n)
     :step(:rotate_left(n)) => word.rotate_left(n)
     :step(:rotate_right(n)) => word.rotate_right(n)
     :step(:mask(mask)) => word.mask(mask)

@@ -20,7 +20,13 @@ test "each shift and rotation moves the bits, at every distance" {
   width = each(1, 2, 7, 32, 63, 64)
   word = cut(0xd6e8_feb8_6659_fd93, width)
   for n in 0..64 {
-    steps: List<Step> = [:shift_left(n), :shift_right(n), :rotate_left(n), :rotate_right(n)]
+    steps: List<Step> = [
+      :shift_left(n),
+      :shift_right(n),
+      :rotate_left(n),
+      :rotate_right(n),
+      :shift_right_signed(n),
+    ]
     for step in steps {
       expect chain(width, [step]).apply(word) == walk(width, [step], word)
     }
