@@ -11,6 +11,7 @@ import ./core/elimination { Reduction }
 import ./core/lookup
 import ./core/matrix { Matrix, image, is_within }
 import ./core/operations
+import ./core/signs
 import ./core/terms
 import ./core/vectors { Position, Vector }
 import ./core/wide_elimination

@@ -67,3 +67,21 @@ test "every program that's proposed for a state is right" (
   map = from_words(s[1..] + [s[0].xor_constant(constant & ones(width))])
   for proposal in mixed(map) { expect proposal.to_map() == map }
 }
+
+test "terms that are rewritten with signed shifts have the same sum, and fewer instructions" (
+  width: Width,
+  written: [Term; 3],
+  is_masked: [Bool; 3],
+) {
+  list = List.filled_by(3, i => if is_masked[i] {
+    written[i]
+  } else {
+    Term { ..written[i], mask: every_bit }
+  })
+
+  map = Program { width, operations: [Operation { terms: list }] }.to_map()
+  plain = map.single_operation()
+  shorter = signs.shortened(plain.operations[0].terms, width) else return
+  program = Program { width, operations: [Operation { terms: shorter }] }
+  expect program.to_map() == map and program.instruction_count() < plain.instruction_count()
+}

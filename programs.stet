@@ -29,20 +29,54 @@ pub fn LinearMap.to_program(self) -> Program {
   claim result.reproduces(self)
   claim result.instruction_count() <= 3 * @width
 
+  proposals = @proposals()
+  @with_signed_shifts(@unsigned_program(proposals), proposals)
+}
+
+// What the searches propose, none of which has a signed shift.
+fn LinearMap.proposals(self) -> List<Program> {
   linear_part = @xor_constant(@constant)
+  (factored(linear_part) + routed(linear_part)).map(list => Program {
+    width: @width,
+    operations: with_constant(list, @constant, @width),
+  })
+}
+
+// The shortest of the proposals as they are, and the plain operation.
+fn LinearMap.unsigned_program(self, proposals: [Program]) -> Program {
+  claim result.reproduces(self)
+  claim result.instruction_count() <= 3 * @width
+
   var best = @single_operation()
-  for proposal in factored(linear_part) + routed(linear_part) {
+  for program in proposals {
     // A proposal is only taken once it has been turned back into this very map.
     invariant best.reproduces(self)
 
     // The plain operation is within the limit, and only a shorter program replaces it.
     invariant best.instruction_count() <= 3 * @width
 
-    program = Program { width: @width, operations: with_constant(proposal, @constant, @width) }
     if program.size() < best.size() and program.to_map() == self { best = program }
   }
 
   best
+}
+
+// Keeps the unsigned program, unless signed shifts give a proposal fewer instructions than it has.
+fn LinearMap.with_signed_shifts(self, unsigned: Program, proposals: [Program]) -> Program {
+  var best = copy unsigned
+  for proposal in proposals {
+    operations = proposal.operations.map(operation => signed_operation(operation, @width))
+    program = Program { width: @width, operations }
+    if program.instruction_count() < best.instruction_count() and program.to_map() == self {
+      best = program
+    }
+  }
+
+  best
+}
+
+fn signed_operation(operation: Operation, width: Width) -> Operation {
+  Operation { ..operation, terms: signs.shortened(operation.terms, width) else operation.terms }
 }
 
 // The program that every map has, with at most a term for each bit of the width.

@@ -28,17 +28,22 @@ pub fn instruction_count(list: [Operation], width: Width) -> Int {
 
   var count = 0
   for operation in list {
-    var operands = Int(operation.constant & ones(width) != 0)
-    for term in operation.terms {
-      if live_bits(term, width) == 0 { continue }
-      operands += 1
-      count += Int(moves(term, width)) + Int(needs_mask(term, width))
-    }
+    var cost = Int(operation.constant & ones(width) != 0)
+    for term in operation.terms { cost += term_cost(term, width) }
 
-    count += max(operands - 1, 0)
+    // The first operand needs no exclusive-or.
+    count += max(cost - 1, 0)
   }
 
   count
+}
+
+// A term's shift and mask, and the exclusive-or that adds it to others.
+pub fn term_cost(term: Term, width: Width) -> Int {
+  claim 0 <= result <= 3
+
+  if live_bits(term, width) == 0 { return 0 }
+  1 + Int(moves(term, width)) + Int(needs_mask(term, width))
 }
 
 // The operation as it's done to a variable x.

@@ -60,7 +60,7 @@ fn source(bit: Bit, distance: Distance, width: Width) -> Bit {
 }
 
 // A rotation is only needed if the mask keeps bits from both sides of the seam.
-fn diagonal_term(distance: Distance, mask: u64, width: Width) -> Term {
+pub fn diagonal_term(distance: Distance, mask: u64, width: Width) -> Term {
   require distance < width
 
   if mask & ones(distance) == 0 { return Term { shift: :left(distance), mask } }

@@ -18,6 +18,8 @@ fn sample_maps(edit rng: random.Rng, width: Width) -> List<LinearMap> {
     x.shift_left(a),
     x.rotate_left(b),
     x.rotate_left(a).mask(mask).add(x.shift_right(b)),
+    x.shift_right_signed(a).add(x.shift_left(b)),
+    x.shift_left(1).add(x.shift_right_signed(63).mask(mask)),
     xorshift,
     xorshift.inverse() catch e { panic("{e}") },
     bitlinear.from_columns(List.filled_by(width, bit => u64(1) << (width - 1 - bit))),
@@ -88,7 +90,16 @@ fn check_width(width: Width) -> Int {
   cases.size
 }
 
+// Multiplying by x in AES's field.
+fn check_xtime() {
+  x = bitlinear.identity(8)
+  program = x.shift_left(1).add(x.shift_right_signed(7).mask(0x1b)).to_program()
+  printed = run_c("xtime", c_source([Case { program, outputs: [0xae, 0x47] }], [0x57, 0xae], 8))
+  if printed.trim() != "{0xae} {0x47}" { panic("tmp/xtime.c gives {printed}") }
+}
+
 fn main() {
+  check_xtime()
   var count = 0
   for width in 1..=64 { count += check_width(width) }
 
