@@ -81,7 +81,7 @@ test "terms that are rewritten with signed shifts have the same sum, and fewer i
 
   map = Program { width, operations: [Operation { terms: list }] }.to_map()
   plain = map.single_operation()
-  shorter = signs.shortened(plain.operations[0].terms, width) else return
-  program = Program { width, operations: [Operation { terms: shorter }] }
-  expect program.to_map() == map and program.instruction_count() < plain.instruction_count()
+  program = Program { width, operations: signed_operations(plain.operations[0], width) }
+  expect program.to_map() == map
+  expect program == plain or program.instruction_count() < plain.instruction_count()
 }

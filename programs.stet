@@ -65,7 +65,7 @@ fn LinearMap.unsigned_program(self, proposals: [Program]) -> Program {
 fn LinearMap.with_signed_shifts(self, unsigned: Program, proposals: [Program]) -> Program {
   var best = copy unsigned
   for proposal in proposals {
-    operations = proposal.operations.map(operation => signed_operation(operation, @width))
+    operations = proposal.operations.flat_map(operation => signed_operations(operation, @width))
     program = Program { width: @width, operations }
     if program.instruction_count() < best.instruction_count() and program.to_map() == self {
       best = program
@@ -75,8 +75,12 @@ fn LinearMap.with_signed_shifts(self, unsigned: Program, proposals: [Program]) -
   best
 }
 
-fn signed_operation(operation: Operation, width: Width) -> Operation {
-  Operation { ..operation, terms: signs.shortened(operation.terms, width) else operation.terms }
+// Operations that do what this one does, with signed shifts if those make it shorter.
+fn signed_operations(operation: Operation, width: Width) -> List<Operation> {
+  rewrite = signs.shortened(operation.terms, width) else return [operation]
+  rewritten = Operation { ..operation, terms: rewrite.terms }
+  if rewrite.rotation == 0 { return [rewritten] }
+  [Operation { terms: [rewrite.rotating(width)] }, rewritten]
 }
 
 // The program that every map has, with at most a term for each bit of the width.

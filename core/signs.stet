@@ -13,25 +13,66 @@ import ./words { Bit, Width, ones, unit }
 // carries the top bit to bit i. That entry is bit i of `top`, and the others are in `bodies[i]`.
 type Split { width: Width, signed: List<Term>, bodies: [u64; 64], top: u64 }
 
-// Terms with the same sum and fewer instructions, if signed shifts allow that.
-pub fn shortened(list: [Term], width: Width) -> List<Term>? {
-  split = try diagonals_of(list, width)
-  if not split.has_costly_top() { return none }
-  best = split.cheapest()
-  if best.cost() < split.cost() { best.terms() } else { none }
+// Terms to take of a word once it has been rotated left, which may be by 0.
+pub data Rewrite { rotation: Distance, terms: List<Term> }
+
+// The same sum in fewer instructions, if signed shifts allow that. A signed shift only copies the
+// top bit, so any other bit has to be rotated there first, as the lowest is for a reflected CRC.
+pub fn shortened(list: [Term], width: Width) -> Rewrite? {
+  if list.any(term => term.shift is :right_signed(_)) { return none }
+  var best: Rewrite? = none, lowest = cost_of(list, width)
+  var rotations: List<Distance> = [0]
+  rotations.push_unique(likeliest_rotation(list, width))
+  for rotation in rotations {
+    split = diagonals_of(list, rotation, width)
+    if not split.has_costly_top() { continue }
+    rewrite = Rewrite { rotation, terms: split.cheapest().terms() }
+
+    // The rotation is a statement of its own, with no exclusive-or.
+    cost = c_code.term_cost(rewrite.rotating(width), width) - 1 + cost_of(rewrite.terms, width)
+    if cost < lowest { (best, lowest) = (rewrite, cost) }
+  }
+
+  best
 }
 
-// Returns none if the terms already have a signed shift.
-fn diagonals_of(list: [Term], width: Width) -> Split? {
+// The word after the rotation.
+pub fn Rewrite.rotating(self, width: Width) -> Term {
+  Term { shift: :rotate_left(@rotation), mask: ones(width) }
+}
+
+fn cost_of(list: [Term], width: Width) -> Int { list.sum(term => c_code.term_cost(term, width)) }
+
+// The rotation that brings to the top the bit that most often has a term to itself.
+fn likeliest_rotation(list: [Term], width: Width) -> Distance {
+  var counts = [0; 64]
+  for term in list {
+    entries = term.value(ones(width), width)
+    if not entries.is_power_of_two() { continue }
+    source = entries.trailing_zeros() - distance_up(term)
+    counts[(width - 1 - source).floor_mod(width)] += 1
+  }
+
+  var best: Distance = 0
+  for rotation in 1..width {
+    if counts[rotation] > counts[best] { best = rotation }
+  }
+
+  best
+}
+
+fn distance_up(term: Term) -> Int {
+  match term.shift {
+    :left(distance) | :rotate_left(distance) => distance
+    :right(distance) | :right_signed(distance) => -distance
+  }
+}
+
+// The matrix that gives the sum of unsigned terms from the rotated word.
+fn diagonals_of(list: [Term], rotation: Distance, width: Width) -> Split {
   var split = Split { width, signed: [], bodies: [0; 64], top: 0 }
   for term in list {
-    distance = match term.shift {
-      :left(n) | :rotate_left(n) => n
-      :right(n) => -n
-      :right_signed(_) => return none
-    }
-
-    bit = (distance - 1).floor_mod(width)
+    bit = (distance_up(term) - rotation - 1).floor_mod(width)
     entries = term.value(ones(width), width)
     split.bodies[bit] ^= entries & ~unit(bit)
     split.top ^= entries & unit(bit)
@@ -112,7 +153,7 @@ fn cheaper(take a: Split, take b: Split) -> Split {
 }
 
 fn Split.cost(self) -> Int {
-  var cost = @signed.sum(term => c_code.term_cost(term, @width))
+  var cost = cost_of(@signed, @width)
   for bit in 0..@width { cost += @diagonal_cost(bit, @top) }
   cost
 }

@@ -20,6 +20,7 @@ fn sample_maps(edit rng: random.Rng, width: Width) -> List<LinearMap> {
     x.rotate_left(a).mask(mask).add(x.shift_right(b)),
     x.shift_right_signed(a).add(x.shift_left(b)),
     x.shift_left(1).add(x.shift_right_signed(63).mask(mask)),
+    x.shift_right(1).add(x.shift_left(width - 1).shift_right_signed(63).mask(mask)),
     xorshift,
     xorshift.inverse() catch e { panic("{e}") },
     bitlinear.from_columns(List.filled_by(width, bit => u64(1) << (width - 1 - bit))),

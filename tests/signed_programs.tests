@@ -2,7 +2,6 @@
 import bitlinear {
   Distance, LinearMap, Operation, Program, Shift, Term, Width, from_columns, identity,
 }
-import ./samples { cut }
 import ./signed_shifts { crc_step, zigzag }
 
 fn printed(map: LinearMap) -> (Text, Int) {
@@ -62,3 +61,23 @@ test "a signed shift is found before or after a xorshift" {
 
 // A signed shift would take 4 here too.
 expect printed(crc_step(8, 0x10)) == ("x = (x << 1) ^ ((x >> 3) & 0x10);", 4)
+
+test "a reflected CRC has its lowest bit rotated to the top" {
+  x = identity(32)
+  step = x.shift_right(1).add(x.shift_left(31).shift_right_signed(31).mask(0xedb88320))
+  expect printed(step) == ("x = (x << 31) | (x >> 1);\nx ^= ((int32_t)x >> 31) & 0x6db88320;", 4)
+}
+
+test "a zigzag code and a step of a CRC are undone in four instructions" {
+  width = each(8, 16, 32, 64)
+  expect zigzag(width).inverse().to_program().instruction_count() <= 4
+  polynomials: List<u64> = [3, 0x1b, 0x1021, 0x04c11db7, 0x42f0_e1eb_a9ea_3693]
+  for polynomial in polynomials {
+    expect crc_step(width, polynomial).inverse().to_program().instruction_count() <= 4
+  }
+}
+
+test "the sign of a word's lowest bits is extended in two instructions" {
+  n = each(1..32)
+  expect identity(32).shift_left(n).shift_right_signed(n).to_program().instruction_count() == 2
+}
