@@ -65,7 +65,11 @@ test "every program that's proposed for a state is right" (
   }
 
   map = from_words(s[1..] + [s[0].xor_constant(constant & ones(width))])
-  for proposal in mixed(map) { expect proposal.to_map() == map }
+  for draft in mixed(map) {
+    expect draft.unsigned.to_map() == map and signed_program(draft.signed).to_map() == map
+  }
+
+  expect signed_program(map.word_by_word()).to_map() == map
 }
 
 test "terms that are rewritten with signed shifts have the same sum, and fewer instructions" (

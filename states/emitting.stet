@@ -8,8 +8,16 @@ pub fn StateMap.to_program(self) -> StateProgram {
   claim result.reproduces(self)
   claim result.instruction_count() <= 3 * @shape.bits() * @shape.words
 
-  var best = @word_by_word()
-  for program in mixed(self) {
+  plain = @word_by_word()
+  drafts = mixed(self)
+  unsigned = @unsigned_program(plain, drafts.map(draft => draft.unsigned))
+  @with_signed_shifts(unsigned, [plain] + drafts.map(draft => draft.signed))
+}
+
+// The shortest of the proposals as they are, and the plain program.
+fn StateMap.unsigned_program(self, plain: StateProgram, proposals: [StateProgram]) -> StateProgram {
+  var best = copy plain
+  for program in proposals {
     // A proposal is only taken once it has been turned back into this very map.
     invariant best.reproduces(self)
 
@@ -20,6 +28,54 @@ pub fn StateMap.to_program(self) -> StateProgram {
   }
 
   best
+}
+
+// Keeps the unsigned program, unless signed shifts give a proposal fewer instructions than it has.
+fn StateMap.with_signed_shifts(
+  self,
+  unsigned: StateProgram,
+  proposals: [StateProgram],
+) -> StateProgram {
+  var best = copy unsigned
+  for proposal in proposals {
+    program = signed_program(proposal)
+    if program.instruction_count() < best.instruction_count() and program.to_map() == self {
+      best = program
+    }
+  }
+
+  best
+}
+
+// A program that does what this one does, with signed shifts if those make it shorter. Each
+// source's terms are rewritten on their own, and one that has to be rotated first gets a new
+// temporary.
+fn signed_program(proposal: StateProgram) -> StateProgram {
+  width = proposal.shape.width
+  var program = StateProgram { ..proposal, operations: [] }
+  for operation in proposal.operations {
+    var operands = List<Operand>()
+    for group in operation.operands.chunks_by(operand => operand.source) {
+      rewrite = signs.shortened(group.map(operand => operand.term), width) else {
+        operands.extend(group)
+        continue
+      }
+
+      var source = group[0].source
+      if rewrite.rotation != 0 {
+        rotated = Operand { source, term: rewrite.rotating(width) }
+        source = :temporary(program.temporaries)
+        program.temporaries += 1
+        program.operations.push(StateOperation { target: source, operands: [rotated] })
+      }
+
+      operands.append(rewrite.terms.map(term => Operand { source, term }))
+    }
+
+    program.operations.push(StateOperation { ..operation, operands })
+  }
+
+  program
 }
 
 // Programs are ranked by their instructions, and then by their statements.

@@ -16,16 +16,20 @@ type Untangling { mixes: List<Mix>, rest: StateMap }
 // A block that has an inverse, so that an input word can be read off an output word.
 type Pivot { output: Size, input: Size, block: LinearMap, inverse: LinearMap }
 
+// A program without signed shifts, and the same one with them where a word is changed on its own.
+type Draft { unsigned: StateProgram, signed: StateProgram }
+
 // Proposes programs for a map.
-fn mixed(map: StateMap) -> List<StateProgram> {
+fn mixed(map: StateMap) -> List<Draft> {
   if map.shape.words == 1 {
-    operations = map.to_linear_map().to_program().on_word(0)
-    return [StateProgram { shape: map.shape, operations }]
+    var draft = Draft.of(StateProgram { shape: map.shape, operations: [] })
+    draft.change_word(0, map.to_linear_map())
+    return [draft]
   }
 
   forward = untangled(map)
-  var by_undoing = forward.rest.word_by_word()
-  for mix in reverse forward.mixes { by_undoing.operations.append(mix.undoing().operations()) }
+  var by_undoing = Draft.of(forward.rest.word_by_word())
+  for mix in reverse forward.mixes { by_undoing.mix(mix.undoing()) }
 
   // What undoes a generator's step is dense, and is better found from the step itself.
   backward = untangled(map.inverse() catch StateCollision { .. } { return [by_undoing] })
@@ -33,9 +37,11 @@ fn mixed(map: StateMap) -> List<StateProgram> {
     panic("mixing an invertible map leaves an invertible one")
   }
 
-  by_doing = rest.word_by_word()
-  operations = backward.mixes.flat_map(mix => mix.operations()) + by_doing.operations
-  [by_undoing, StateProgram { ..by_doing, operations }]
+  ending = rest.word_by_word()
+  var by_doing = Draft.of(StateProgram { ..ending, operations: [] })
+  for mix in backward.mixes { by_doing.mix(mix) }
+  by_doing.extend(ending.operations)
+  [by_undoing, by_doing]
 }
 
 // Takes one input word at a time out of all the output words but one.
@@ -90,14 +96,31 @@ fn Mix.undoing(self) -> Mix {
   }
 }
 
-fn Mix.operations(self) -> List<StateOperation> {
-  match self {
-    :replace(word, map, _) => map.to_program().on_word(word)
+fn Draft.of(program: StateProgram) -> Draft { Draft { unsigned: program, signed: program } }
+
+fn Draft.mix(edit self, mix: Mix) {
+  match mix {
+    :replace(word, map, _) => @change_word(word, map)
     :add(word, source, map) => {
       itself = Operand { source: :word(word), term: terms.whole_word(map.width) }
-      [StateOperation { target: :word(word), operands: [itself] + map.operands(:word(source)) }]
+      @extend([
+        StateOperation { target: :word(word), operands: [itself] + map.operands(:word(source)) },
+      ])
     }
   }
+}
+
+fn Draft.extend(edit self, list: [StateOperation]) {
+  @unsigned.operations.extend(list)
+  @signed.operations.extend(list)
+}
+
+// The search for a word's program is the slow part, so the two programs share it.
+fn Draft.change_word(edit self, index: Size, map: LinearMap) {
+  proposals = map.proposals()
+  unsigned = map.unsigned_program(proposals)
+  @unsigned.operations.append(unsigned.on_word(index))
+  @signed.operations.append(map.with_signed_shifts(unsigned, proposals).on_word(index))
 }
 
 // The same operations, done to one word of a state.

@@ -49,6 +49,11 @@ fn sample_state_maps(edit rng: random.Rng, width: Width) -> List<StateMap> {
     bitlinear.state_identity(shape),
     bitlinear.from_words(s.reversed()),
     bitlinear.from_words([s[1].shift_left(a), s[0].mask(0), s[0].shift_right(b)]),
+    bitlinear.from_words([
+      s[1].shift_right_signed(a),
+      s[2].shift_left(1).add(s[0].shift_right_signed(63).mask(mask)),
+      s[0].add(s[1].shift_left(b).shift_right_signed(63).mask(mask)),
+    ]),
     register,
     register.inverse() catch e { panic("{e}") },
     dense_state_map(edit rng, shape),
@@ -78,6 +83,17 @@ fn large_cases() -> List<StateCase> {
   }
 
   cases
+}
+
+// Doubling a number of two words in GF(2^128).
+fn doubling_case() -> StateCase {
+  s = bitlinear.state_words(Shape { words: 2, width: 64 })
+  t = s[1].shift_right_signed(63).mask(0x87)
+  map = bitlinear.from_words([
+    s[0].shift_left(1).add(t),
+    s[1].shift_left(1).add(s[0].shift_right(63)),
+  ])
+  StateCase { program: map.to_program(), input: [1 << 63, 1 << 63], output: [0x87, 1] }
 }
 
 fn state_cases(width: Width) -> List<StateCase> {
@@ -119,7 +135,7 @@ fn check_states(cases: [StateCase]) -> Int {
 }
 
 fn main() {
-  var count = check_states(large_cases())
+  var count = check_states(large_cases() + [doubling_case()])
   for width in 1..=64 { count += check_states(state_cases(width)) }
   Console.print("{count} C functions agree with their states' maps and programs")
 }

@@ -55,12 +55,23 @@ const state_counts: List<(Width, List<Int>)> = [
   (64, [764, 347, 305, 7, 66, 61, 77, 103, 13]),
 ]
 
+// A list only has a signed shift, which prints with a cast, if that made it shorter.
+fn is_as_it_was_or_shorter(text: Str, count: Int, earlier_count: Int) -> Bool {
+  if text.contains("(int") { count < earlier_count } else { count == earlier_count }
+}
+
 test "no word's list is longer than it was" {
   (width, counts) = each(word_counts)
-  for at, map in word_maps(width) { expect map.to_program().instruction_count() <= counts[at] }
+  for at, map in word_maps(width) {
+    program = map.to_program()
+    expect is_as_it_was_or_shorter("{program}", program.instruction_count(), counts[at])
+  }
 }
 
 test "no state's list is longer than it was" {
   (width, counts) = each(state_counts)
-  for at, map in state_maps(width) { expect map.to_program().instruction_count() <= counts[at] }
+  for at, map in state_maps(width) {
+    program = map.to_program()
+    expect is_as_it_was_or_shorter("{program}", program.instruction_count(), counts[at])
+  }
 }

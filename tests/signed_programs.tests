@@ -1,8 +1,9 @@
 // The lists that use a signed shift.
 import bitlinear {
-  Distance, LinearMap, Operation, Program, Shift, Term, Width, from_columns, identity,
+  Distance, LinearMap, Operation, Program, Shift, Term, Width, from_columns, from_words,
+  state_words, Shape, identity,
 }
-import ./signed_shifts { crc_step, zigzag }
+import ./signed_shifts { crc_step, doubling, zigzag }
 
 fn printed(map: LinearMap) -> (Text, Int) {
   program = map.to_program()
@@ -80,4 +81,30 @@ test "a zigzag code and a step of a CRC are undone in four instructions" {
 test "the sign of a word's lowest bits is extended in two instructions" {
   n = each(1..32)
   expect identity(32).shift_left(n).shift_right_signed(n).to_program().instruction_count() == 2
+}
+
+test "a number of two words is doubled in seven instructions" {
+  program = doubling().to_program()
+  expect program.instruction_count() == 7
+  expect program.to_c("twice") == """
+    void twice(uint64_t s[2]) \{
+      uint64_t t0 = 0;
+      t0 = s[0];
+      s[0] = (s[0] << 1) ^ (((int64_t)s[1] >> 63) & 0x0000000000000087);
+      s[1] = (t0 >> 63) ^ (s[1] << 1);
+    }
+    """
+}
+
+test "a number of several words is doubled and halved with signed shifts, however it's cut" {
+  (words, width) = each((2, 64), (4, 32), (8, 16), (16, 8))
+  map = doubling().recut(Shape { words, width })
+  expect map.to_program().instruction_count() <= 3 * words + 1
+  expect map.inverse().to_program().instruction_count() <= 3 * words + 3
+}
+
+test "a word that's changed on its own has its own short list" {
+  s = state_words(Shape { words: 2, width: 32 })
+  a = s[0].then(crc_step(32, 0x04c11db7)).xor_shift_right(9)
+  expect from_words([a, s[1].add(a)]).to_program().instruction_count() == 7
 }
