@@ -28,6 +28,7 @@ pub fn LinearMap.to_program(self) -> Program {
   claim terminates
   claim result.reproduces(self)
   claim result.instruction_count() <= 3 * @width
+  claim result.is_same_or_shorter(@unsigned_program(@proposals()))
 
   proposals = @proposals()
   @with_signed_shifts(@unsigned_program(proposals), proposals)
@@ -63,8 +64,13 @@ fn LinearMap.unsigned_program(self, proposals: [Program]) -> Program {
 
 // Keeps the unsigned program, unless signed shifts give a proposal fewer instructions than it has.
 fn LinearMap.with_signed_shifts(self, unsigned: Program, proposals: [Program]) -> Program {
+  proved require unsigned.reproduces(self)
+  claim result.reproduces(self) and result.is_same_or_shorter(unsigned)
+
   var best = copy unsigned
   for proposal in proposals {
+    invariant best.reproduces(self) and best.is_same_or_shorter(unsigned)
+
     operations = proposal.operations.flat_map(operation => signed_operations(operation, @width))
     program = Program { width: @width, operations }
     if program.instruction_count() < best.instruction_count() and program.to_map() == self {
@@ -180,4 +186,9 @@ pub spec fn Program.reproduces(self, map: LinearMap) -> Bool {
   @width == map.width and every word: u64 {
     if fits(word, @width) { @output(word) == map.output(word) }
   }
+}
+
+// Whether the program is the other one, or has fewer instructions.
+pub spec fn Program.is_same_or_shorter(self, other: Program) -> Bool {
+  self == other or @instruction_count() < other.instruction_count()
 }

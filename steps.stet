@@ -30,6 +30,20 @@ pub fn LinearMap.shift_right(self, distance: Distance) -> LinearMap {
 pub fn LinearMap.shift_right_signed(self, distance: Distance) -> LinearMap {
   claim never panics
   claim result.width == @width
+  claim every word: u64 {
+    words.as_signed(result.output(word), @width)
+      == words.as_signed(@output(word), @width).floor_div(1 << distance)
+  } by {
+    terms.signed_shift_divides(@output(word), distance, @width)
+  }
+
+  claim every word: u64 {
+    every bit in 0..@width {
+      has_bit(result.output(word), bit) == has_bit(@output(word), min(bit + distance, @width - 1))
+    }
+  } by {
+    terms.signed_shift_moves_bits(@output(word), distance, @width)
+  }
 
   @then_term(Term { shift: :right_signed(distance), mask: every_bit })
 }

@@ -41,7 +41,11 @@ pub fn Rewrite.rotating(self, width: Width) -> Term {
   Term { shift: :rotate_left(@rotation), mask: ones(width) }
 }
 
-fn cost_of(list: [Term], width: Width) -> Int { list.sum(term => c_code.term_cost(term, width)) }
+fn cost_of(list: [Term], width: Width) -> Int {
+  claim 0 <= result <= 3 * list.size
+
+  list.sum(term => c_code.term_cost(term, width))
+}
 
 // The rotation that brings to the top the bit that most often has a term to itself.
 fn likeliest_rotation(list: [Term], width: Width) -> Distance {
@@ -117,6 +121,8 @@ fn Split.cheapest(self) -> Split {
   wanted = @cheapest_top()
   var best = self, even = self, odd = @taking(0, ones(@width))
   for bit in 0..@width - 1 {
+    invariant even.width == @width and odd.width == @width
+
     // The longest shift can do all that this one can, unless this one changes a diagonal too.
     if bit > 0 and @bodies[bit] == 0 { continue }
     best = cheaper(best, cheaper(even.leaving(bit, wanted), odd.leaving(bit, wanted)))
@@ -154,7 +160,12 @@ fn cheaper(take a: Split, take b: Split) -> Split {
 
 fn Split.cost(self) -> Int {
   var cost = cost_of(@signed, @width)
-  for bit in 0..@width { cost += @diagonal_cost(bit, @top) }
+  for bit in 0..@width {
+    invariant 0 <= cost <= 3 * (@signed.size + bit)
+
+    cost += @diagonal_cost(bit, @top)
+  }
+
   cost
 }
 

@@ -41,3 +41,8 @@ pub inline fn if_set(word: u64, bit: Bit, value: u64) -> u64 {
 
   if (word >> bit) & 1 == 1 { value } else { 0 }
 }
+
+// The word, read as a two's-complement number of its width.
+pub spec fn as_signed(word: u64, width: Width) -> Int {
+  if word < 1 << (width - 1) { word } else { word - (1 << width) }
+}

@@ -137,7 +137,8 @@ proof fn whole_word_is_a_copy(operation: StateOperation, source: Variable, width
   prove every machine: Machine {
     if machine.width == width { machine.result_of(operation) == machine.get(source) }
   } by {
-    words.masking_keeps(machine.get(source), machine.width)
+    terms.simple_terms(machine.get(source), 0, 0, machine.width)
+    prove machine.sum_of(operation.operands[..0]) == 0
   }
 }
 

@@ -7,23 +7,30 @@ pub fn StateMap.to_program(self) -> StateProgram {
   claim terminates
   claim result.reproduces(self)
   claim result.instruction_count() <= 3 * @shape.bits() * @shape.words
+  claim result.is_same_or_shorter(@unsigned_program(@word_by_word(), mixed(self)))
 
   plain = @word_by_word()
   drafts = mixed(self)
-  unsigned = @unsigned_program(plain, drafts.map(draft => draft.unsigned))
+  unsigned = @unsigned_program(plain, drafts)
   @with_signed_shifts(unsigned, [plain] + drafts.map(draft => draft.signed))
 }
 
-// The shortest of the proposals as they are, and the plain program.
-fn StateMap.unsigned_program(self, plain: StateProgram, proposals: [StateProgram]) -> StateProgram {
+// The shortest of the plain program and the drafts without signed shifts.
+fn StateMap.unsigned_program(self, plain: StateProgram, drafts: [Draft]) -> StateProgram {
+  proved require plain.reproduces(self),
+    plain.instruction_count() <= 3 * @shape.bits() * @shape.words
+  claim result.reproduces(self)
+  claim result.instruction_count() <= 3 * @shape.bits() * @shape.words
+
   var best = copy plain
-  for program in proposals {
+  for draft in drafts {
     // A proposal is only taken once it has been turned back into this very map.
     invariant best.reproduces(self)
 
     // The plain program is within the limit, and only a shorter one replaces it.
     invariant best.instruction_count() <= 3 * @shape.bits() * @shape.words
 
+    program = draft.unsigned
     if program.size() < best.size() and program.to_map() == self { best = program }
   }
 
@@ -36,8 +43,13 @@ fn StateMap.with_signed_shifts(
   unsigned: StateProgram,
   proposals: [StateProgram],
 ) -> StateProgram {
+  proved require unsigned.reproduces(self)
+  claim result.reproduces(self) and result.is_same_or_shorter(unsigned)
+
   var best = copy unsigned
   for proposal in proposals {
+    invariant best.reproduces(self) and best.is_same_or_shorter(unsigned)
+
     program = signed_program(proposal)
     if program.instruction_count() < best.instruction_count() and program.to_map() == self {
       best = program

@@ -14,6 +14,7 @@ pub proof fn value_of_xor(term: Term, a: u64, b: u64, width: Width) {
   if term.shift is :left(distance) { shifts_of_xor(a, b, distance) }
   if term.shift is :right(distance) { shifts_of_xor(a, b, distance) }
   if term.shift is :rotate_left(distance) { rotation_of_xor(a, b, distance % width, width) }
+  if term.shift is :right_signed(distance) { signed_shift_of_xor(a, b, distance, width) }
   words.mask_of_xor(term.shift.move(a, width), term.shift.move(b, width), term.mask & ones(width))
 }
 
@@ -39,6 +40,74 @@ proof fn rotation_of_xor(a: u64, b: u64, distance: Distance, width: Width) {
   }
 }
 
+proof fn signed_shift_of_xor(a: u64, b: u64, distance: Distance, width: Width) {
+  spec shift = Shift.right_signed(distance)
+  claim shift.move(a ^ b, width) == shift.move(a, width) ^ shift.move(b, width)
+
+  // It's the exclusive-or of a plain shift and the copies of the top bit, and each is linear.
+  copies = ~(ones(width) >> distance)
+  shifts_of_xor(a, b, distance)
+  words.if_set_of_xor(a, b, width - 1, copies)
+  words.regroup(
+    a >> distance,
+    b >> distance,
+    if_set(a, width - 1, copies),
+    if_set(b, width - 1, copies),
+  )
+}
+
+pub proof fn signed_shift_divides(word: u64, distance: Distance, width: Width) {
+  require fits(word, width)
+
+  spec term = Term { shift: :right_signed(distance), mask: words.every_bit }
+  claim words.as_signed(term.value(word, width), width)
+    == words.as_signed(word, width).floor_div(1 << distance)
+
+  // A negative number is -1 less its complement, and the shift moves zeros into the complement.
+  shifted = term.value(word, width)
+  signed_shift_by_sign(word, distance, width)
+  if word < 1 << (width - 1) {
+    shift_divides(word, distance)
+  } else {
+    shift_divides(ones(width) - word, distance)
+    complement_rounds_down(ones(width) - word, 1 << distance)
+    prove words.as_signed(shifted, width) == -1 - (ones(width) - shifted)
+    prove words.as_signed(word, width) == -1 - (ones(width) - word)
+  }
+}
+
+proof fn signed_shift_by_sign(word: u64, distance: Distance, width: Width) {
+  require fits(word, width)
+
+  spec shifted = Shift.right_signed(distance).move(word, width) & (words.every_bit & ones(width))
+  claim word <= ones(width) and shifted <= ones(width) and ones(width) == (1 << width) - 1 by bits
+  claim (shifted < 1 << (width - 1)) == (word < 1 << (width - 1)) by bits
+  claim if word < 1 << (width - 1) { shifted == word >> distance } by bits
+  claim if word >= 1 << (width - 1) {
+    ones(width) -% shifted == (ones(width) -% word) >> distance
+  } by bits
+}
+
+proof fn shift_divides(word: u64, distance: Distance) {
+  claim word >> distance == Int(word).floor_div(1 << distance)
+}
+
+proof fn complement_rounds_down(number: Int, divisor: Int) {
+  require number >= 0, divisor > 0
+  claim (-1 - number).floor_div(divisor) == -1 - number.floor_div(divisor)
+}
+
+pub proof fn signed_shift_moves_bits(word: u64, distance: Distance, width: Width) {
+  require fits(word, width)
+
+  spec term = Term { shift: :right_signed(distance), mask: words.every_bit }
+  claim every bit in 0..width {
+    has_bit(term.value(word, width), bit) == has_bit(word, min(bit + distance, width - 1))
+  } by {
+    value_moves_bits(term, word, width, bit)
+  }
+}
+
 // The simplest terms, in the language's own operators.
 pub proof fn simple_terms(word: u64, distance: Distance, mask: u64, width: Width) {
   require fits(word, width)
@@ -49,6 +118,7 @@ pub proof fn simple_terms(word: u64, distance: Distance, mask: u64, width: Width
   claim left.value(word, width) == (word <<% distance) & ones(width)
   claim right.value(word, width) == word >> distance
   claim masked.value(word, width) == word & mask
+  claim whole_word(width).value(word, width) == word
 }
 
 pub proof fn image_after(
