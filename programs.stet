@@ -69,6 +69,7 @@ fn LinearMap.with_signed_shifts(self, unsigned: Program, proposals: [Program]) -
 
   var best = copy unsigned
   for proposal in proposals {
+    // Only a program that's been checked, and has fewer instructions, replaces the best.
     invariant best.reproduces(self) and best.is_same_or_shorter(unsigned)
 
     operations = proposal.operations.flat_map(operation => signed_operations(operation, @width))

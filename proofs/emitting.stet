@@ -138,7 +138,6 @@ proof fn whole_word_is_a_copy(operation: StateOperation, source: Variable, width
     if machine.width == width { machine.result_of(operation) == machine.get(source) }
   } by {
     terms.simple_terms(machine.get(source), 0, 0, machine.width)
-    prove machine.sum_of(operation.operands[..0]) == 0
   }
 }
 

@@ -48,6 +48,7 @@ fn StateMap.with_signed_shifts(
 
   var best = copy unsigned
   for proposal in proposals {
+    // Only a program that's been checked, and has fewer instructions, replaces the best.
     invariant best.reproduces(self) and best.is_same_or_shorter(unsigned)
 
     program = signed_program(proposal)

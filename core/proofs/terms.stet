@@ -63,17 +63,10 @@ pub proof fn signed_shift_divides(word: u64, distance: Distance, width: Width) {
   claim words.as_signed(term.value(word, width), width)
     == words.as_signed(word, width).floor_div(1 << distance)
 
-  // A negative number is -1 less its complement, and the shift moves zeros into the complement.
-  shifted = term.value(word, width)
   signed_shift_by_sign(word, distance, width)
-  if word < 1 << (width - 1) {
-    shift_divides(word, distance)
-  } else {
-    shift_divides(ones(width) - word, distance)
-    complement_rounds_down(ones(width) - word, 1 << distance)
-    prove words.as_signed(shifted, width) == -1 - (ones(width) - shifted)
-    prove words.as_signed(word, width) == -1 - (ones(width) - word)
-  }
+
+  // A negative number is -1 less its complement, and the shift moves zeros into the complement.
+  if word >= 1 << (width - 1) { shift_divides(ones(width) - word, distance) }
 }
 
 proof fn signed_shift_by_sign(word: u64, distance: Distance, width: Width) {
@@ -92,19 +85,12 @@ proof fn shift_divides(word: u64, distance: Distance) {
   claim word >> distance == Int(word).floor_div(1 << distance)
 }
 
-proof fn complement_rounds_down(number: Int, divisor: Int) {
-  require number >= 0, divisor > 0
-  claim (-1 - number).floor_div(divisor) == -1 - number.floor_div(divisor)
-}
-
 pub proof fn signed_shift_moves_bits(word: u64, distance: Distance, width: Width) {
   require fits(word, width)
 
   spec term = Term { shift: :right_signed(distance), mask: words.every_bit }
   claim every bit in 0..width {
     has_bit(term.value(word, width), bit) == has_bit(word, min(bit + distance, width - 1))
-  } by {
-    value_moves_bits(term, word, width, bit)
   }
 }
 
