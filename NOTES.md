@@ -31,8 +31,8 @@ Each holds for a state of several words, just as it does for a word.
 - A program needn't be the shortest. Of two, the shorter is the one with fewer instructions, and
   then fewer statements. A rotation or a signed shift counts as one instruction, and copying a word
   as none.
-- A map's program only has a signed shift if that saves an instruction. Otherwise it's the program
-  that the map had before there were signed shifts.
+- A map keeps the program that it had before there were signed shifts, unless the new one has fewer
+  instructions. Fewer statements aren't enough.
 - Printed C is for the narrowest of uint8_t to uint64_t that holds the word, and masks the left
   shifts, signed shifts and rotations of a narrower word. It doesn't mask its argument.
 - A signed shift prints as `>>` on the signed type of the same size, with no branch or
