@@ -19,6 +19,7 @@ Each holds for a state of several words, just as it does for a word.
 8. Read as a two's-complement number of its width, a word after a signed right shift by n is that
    number divided by 2^n, rounded down.
 9. No map's list takes more instructions than it did before there was a signed shift.
+10. A program that uses the package's calls rightly can be released.
 
 ## Other rules
 - The power 0 is the identity, even for a map with no inverse. For a negative power, raise the

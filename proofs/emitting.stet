@@ -38,7 +38,7 @@ proof fn sum_of_one_source(machine: Machine, operands: [Operand], list: [Term], 
 // Whether each word of the state that this word reads is in its source.
 spec fn StateWord.can_be_read(self, sources: [Variable], state: [u64], machine: Machine) -> Bool {
   machine.width == @shape.width
-    and @shape.fits(state)
+    and @shape.is_state(state)
     and sources.size == @shape.words
     and every index, source in sources {
       not @depends_on(index) or machine.get(source) == state[index]
@@ -81,7 +81,7 @@ spec fn Machine.is_partway(
   done: Int,
 ) -> Bool {
   outputs.size == state.size and every index, output in outputs {
-    output.shape.fits(state)
+    output.shape.is_state(state)
       and if index < done {
         @get(:word(index)) == output.output(state)
       } else {

@@ -61,7 +61,7 @@ spec fn StateProgram.stores(self, values: [u64], machine: Machine) -> Bool {
 // Whether the words have those values, for this state.
 spec fn StateProgram.stands_for(self, list: [StateWord], state: [u64], machine: Machine) -> Bool {
   machine.width == @shape.width
-    and @shape.fits(state)
+    and @shape.is_state(state)
     and list.size == @shape.words + @temporaries
     and every slot, word in list {
       word.shape == @shape and word.output(state) == machine.get(@variable_at(slot))

@@ -170,7 +170,7 @@ spec fn StateInputsIterator.gives(self, state: [u64]) -> Bool {
 
 // What `has` returns.
 pub spec fn StateInputs.holds(self, state: [u64]) -> Bool {
-  @shape.fits(state) and @chosen(@shape.join(state).gather(@free_bits)) == @shape.join(state)
+  @shape.is_state(state) and @chosen(@shape.join(state).gather(@free_bits)) == @shape.join(state)
 }
 
 // The index of a state that's one of these.

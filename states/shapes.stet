@@ -19,6 +19,10 @@ pub fn Shape.fits(self, state: [u64]) -> Bool {
   state.size == @words and state.all(word => fits(word, @width))
 }
 
+// What `fits` returns, for a spec function to ask of a proof's list. Such a list may be too long to
+// pass to code, so its size has to be tested first, or the proofs fail in a user's release.
+spec fn Shape.is_state(self, state: [u64]) -> Bool { state.size == @words and @fits(state) }
+
 // Reads a state as one number.
 fn Shape.join(self, state: [u64]) -> Vector {
   require @fits(state)
@@ -74,7 +78,9 @@ pub spec fn Shape.bit(self, state: [u64], position: Int) -> Bool {
 
 // Whether both states fit, and one is the other with just this bit flipped.
 pub spec fn Shape.differ_just_at(self, a: [u64], b: [u64], position: Int) -> Bool {
-  @fits(a) and @fits(b) and every i in 0..@bits() { (@bit(a, i) != @bit(b, i)) == (i == position) }
+  @is_state(a)
+    and @is_state(b)
+    and every i in 0..@bits() { (@bit(a, i) != @bit(b, i)) == (i == position) }
 }
 
 // What `cut` returns.
