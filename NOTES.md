@@ -33,7 +33,8 @@ Each holds for a state of several words, just as it does for a word.
   then fewer statements. A rotation or a signed shift counts as one instruction, and copying a word
   as none.
 - A map keeps the program that it had before there were signed shifts, unless the new one has fewer
-  instructions. Fewer statements aren't enough.
+  instructions. Fewer statements aren't enough. The same goes for a program that swaps a word's
+  halves before or after its stages.
 - Printed C is for the narrowest of uint8_t to uint64_t that holds the word, and masks the left
   shifts, signed shifts and rotations of a narrower word. It doesn't mask its argument.
 - A signed shift prints as `>>` on the signed type of the same size, with no branch or

@@ -29,18 +29,34 @@ pub fn LinearMap.to_program(self) -> Program {
   claim result.reproduces(self)
   claim result.instruction_count() <= 3 * @width
   claim result.is_same_or_shorter(@unsigned_program(@proposals()))
+  claim result.is_same_or_shorter(@best_program(@proposals()))
 
-  proposals = @proposals()
-  @with_signed_shifts(@unsigned_program(proposals), proposals)
+  @with_halves_swapped(@best_program(@proposals()))
 }
 
 // What the searches propose, none of which has a signed shift.
 fn LinearMap.proposals(self) -> List<Program> {
   linear_part = @xor_constant(@constant)
-  (factored(linear_part) + routed(linear_part)).map(list => Program {
-    width: @width,
-    operations: with_constant(list, @constant, @width),
-  })
+  (factored(linear_part) + routed(linear_part)).map(list => @adding_constant(list))
+}
+
+// The shortest program that the proposals lead to, with signed shifts or without.
+fn LinearMap.best_program(self, proposals: [Program]) -> Program {
+  claim result.reproduces(self)
+  claim result.instruction_count() <= 3 * @width
+  claim result.is_same_or_shorter(@unsigned_program(proposals))
+
+  @with_signed_shifts(@unsigned_program(proposals), proposals)
+}
+
+// Keeps the program, unless one that swaps the word's halves has fewer instructions.
+fn LinearMap.with_halves_swapped(self, program: Program) -> Program {
+  claim result.is_same_or_shorter(program)
+  claim result == program or result.reproduces(self)
+
+  lists = routed_with_a_swap(@xor_constant(@constant))
+  swapping = @best_program(lists.map(list => @adding_constant(list)))
+  if swapping.instruction_count() < program.instruction_count() { swapping } else { program }
 }
 
 // The shortest of the proposals as they are, and the plain operation.
@@ -99,6 +115,11 @@ fn LinearMap.single_operation(self) -> Program {
   program = Program { width: @width, operations: [operation] }
   proof one_operation_reproduces(program, self)
   program
+}
+
+// The program that does operations which were found for the matrix alone, and adds the constant.
+fn LinearMap.adding_constant(self, list: [Operation]) -> Program {
+  Program { width: @width, operations: with_constant(list, @constant, @width) }
 }
 
 fn with_constant(list: [Operation], constant: u64, width: Width) -> List<Operation> {

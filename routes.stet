@@ -37,6 +37,15 @@ fn routed(map: LinearMap) -> List<List<Operation>> {
   proposals
 }
 
+// Proposes the same with the word's halves swapped first, or last. A stage only moves a bit by one
+// power of two, so without the swap, bits collide when a Morton code's high half goes lowest.
+fn routed_with_a_swap(map: LinearMap) -> List<List<Operation>> {
+  half = map.width / 2
+  swap = Operation { terms: [Term { shift: :rotate_left(half), mask: ones(map.width) }] }
+  routed(identity(map.width).rotate_right(half).then(map)).map(stages => [swap] + stages)
+    + routed(map.rotate_right(half)).map(stages => stages + [swap])
+}
+
 // Returns none if two bits would land on one position, or one would leave the word.
 fn route(start: [Traveler], routing: Routing, strides: [Stride], width: Width) -> List<Operation>? {
   var travelers = copy start, stages = List<Operation>()

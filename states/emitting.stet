@@ -12,7 +12,10 @@ pub fn StateMap.to_program(self) -> StateProgram {
   plain = @word_by_word()
   drafts = mixed(self)
   unsigned = @unsigned_program(plain, drafts)
-  @with_signed_shifts(unsigned, [plain] + drafts.map(draft => draft.signed))
+
+  // Those that swap a word's halves come last, so that they only win with fewer instructions.
+  swapping = drafts.filter(draft => draft.swapping != draft.signed).map(draft => draft.swapping)
+  @with_signed_shifts(unsigned, [plain] + drafts.map(draft => draft.signed) + swapping)
 }
 
 // The shortest of the plain program and the drafts without signed shifts.

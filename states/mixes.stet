@@ -16,8 +16,9 @@ type Untangling { mixes: List<Mix>, rest: StateMap }
 // A block that has an inverse, so that an input word can be read off an output word.
 type Pivot { output: Size, input: Size, block: LinearMap, inverse: LinearMap }
 
-// A program without signed shifts, and the same one with them where a word is changed on its own.
-type Draft { unsigned: StateProgram, signed: StateProgram }
+// One program three times over. Where a word is changed on its own, the first has no signed shifts,
+// the second may have them, and the third may also swap the word's halves.
+type Draft { unsigned: StateProgram, signed: StateProgram, swapping: StateProgram }
 
 // Proposes programs for a map.
 fn mixed(map: StateMap) -> List<Draft> {
@@ -96,7 +97,9 @@ fn Mix.undoing(self) -> Mix {
   }
 }
 
-fn Draft.of(program: StateProgram) -> Draft { Draft { unsigned: program, signed: program } }
+fn Draft.of(program: StateProgram) -> Draft {
+  Draft { unsigned: program, signed: program, swapping: program }
+}
 
 fn Draft.mix(edit self, mix: Mix) {
   match mix {
@@ -113,14 +116,17 @@ fn Draft.mix(edit self, mix: Mix) {
 fn Draft.extend(edit self, list: [StateOperation]) {
   @unsigned.operations.extend(list)
   @signed.operations.extend(list)
+  @swapping.operations.extend(list)
 }
 
-// The search for a word's program is the slow part, so the two programs share it.
+// The search for a word's program is the slow part, so the three programs share it.
 fn Draft.change_word(edit self, index: Size, map: LinearMap) {
   proposals = map.proposals()
   unsigned = map.unsigned_program(proposals)
+  signed = map.with_signed_shifts(unsigned, proposals)
   @unsigned.operations.append(unsigned.on_word(index))
-  @signed.operations.append(map.with_signed_shifts(unsigned, proposals).on_word(index))
+  @signed.operations.append(signed.on_word(index))
+  @swapping.operations.append(map.with_halves_swapped(signed).on_word(index))
 }
 
 // The same operations, done to one word of a state.
