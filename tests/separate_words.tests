@@ -1,6 +1,8 @@
 // States whose words each change on their own.
-import bitlinear { LinearMap, Shape, StateMap, from_columns, identity }
-import ./chains { xorshift64 }
+import bitlinear { LinearMap, Shape, StateMap, Width, from_columns, identity }
+import ./chains { Step, chain, xorshift64 }
+import ./samples { Density, Sample, cut }
+import ./state_samples { SmallShape, extreme_shapes }
 
 // The state's map that does each of these to its own word.
 fn side_by_side(maps: [LinearMap]) -> StateMap {
@@ -39,4 +41,47 @@ test "words with a constant, with an inverse and with no change keep their own l
   expect program.run([0x55, 1, 9]) == [0xe, 0x4082_2041, 9]
   expect maps.map(map => map.to_program().instruction_count()) == [21, 6, 0]
   expect program.instruction_count() <= 27
+}
+
+// What's done to one word. Each kind may have a constant, and all but the first may lose bits.
+type Change = xorshifts(u64) | steps(List<Step>) | random(Density, u32) | spreading(u64)
+
+fn Change.map(self, width: Width) -> LinearMap {
+  match self {
+    :xorshifts(constant) =>
+      identity(width).xor_shift_left(3).xor_shift_right(2).xor_constant(cut(constant, width))
+    :steps(steps) => chain(width, steps)
+    :random(density, seed) => Sample { width, density, seed }.map()
+    :spreading(constant) => from_columns(
+      List.filled_by(width, bit => if 2 * bit < width { u64(1) << (2 * bit) } else { 0 }),
+      cut(constant, width),
+    )
+  }
+}
+
+// The changes are done to the words in turn, as many times over as it takes.
+fn word_maps(shape: Shape, changes: [Change]) -> List<LinearMap> {
+  List.filled_by(shape.words, index => changes[index % changes.size].map(shape.width))
+}
+
+fn own_counts(maps: [LinearMap]) -> Int { maps.sum(map => map.to_program().instruction_count()) }
+
+test "words that change on their own take no more than their own lists" (
+  size: SmallShape,
+  first: Change,
+  others: List<Change>,
+) {
+  maps = word_maps(size.shape(), [first] + others)
+  program = side_by_side(maps).to_program()
+  expect program.to_map() == side_by_side(maps)
+  expect program.instruction_count() <= own_counts(maps)
+}
+
+test "so do those of an extreme shape" {
+  set_time_limit(120s)
+  changes: List<Change> = [:spreading(1), :xorshifts(6), :steps([]), :random(:sparse, 1)]
+  maps = word_maps(each(extreme_shapes), changes)
+  program = side_by_side(maps).to_program()
+  expect program.to_map() == side_by_side(maps)
+  expect program.instruction_count() <= own_counts(maps)
 }
