@@ -20,6 +20,8 @@ Each holds for a state of several words, just as it does for a word.
    number divided by 2^n, rounded down.
 9. No map's list takes more instructions than it did before there was a signed shift.
 10. A program that uses the package's calls rightly can be released.
+11. A state whose words each change on their own takes no more instructions than those words' own
+    lists together.
 
 ## Other rules
 - The power 0 is the identity, even for a map with no inverse. For a negative power, raise the
@@ -34,7 +36,7 @@ Each holds for a state of several words, just as it does for a word.
   as none.
 - A map keeps the program that it had before there were signed shifts, unless the new one has fewer
   instructions. Fewer statements aren't enough. The same goes for a program that swaps a word's
-  halves before or after its stages.
+  halves before or after its stages, and for a state's that's made of its words' own programs.
 - Printed C is for the narrowest of uint8_t to uint64_t that holds the word, and masks the left
   shifts, signed shifts and rotations of a narrower word. It doesn't mask its argument.
 - A signed shift prints as `>>` on the signed type of the same size, with no branch or
@@ -43,8 +45,7 @@ Each holds for a state of several words, just as it does for a word.
   A state's map prints the same way, with the state read as one number.
 - A state has 1 to 32 words of one width, and at most 1,024 bits. Maps of different shapes are never
   equal, and can't be added or composed, even if they have as many bits.
-- A state's program takes at most three instructions for each bit, times the number of words. With
-  one word, it takes no more than the word's own program.
+- A state's program takes at most three instructions for each bit, times the number of words.
 - A step of xorshift128, xoroshiro128 or xoshiro256 takes at most 14 instructions, and its inverse
   at most 40.
 - A state's C function updates an array of its words in place. A temporary holds 0 until it's set.

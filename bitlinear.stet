@@ -21,7 +21,7 @@ import ./core/words { every_bit, fits, ones, unit }
 
 part steps, powers, inverses, inputs, programs, factors, routes
 part states/shapes, states/maps, states/words, states/powers, states/recuts
-part states/inverses, states/inputs, states/programs, states/emitting, states/mixes
+part states/inverses, states/inputs, states/programs, states/emitting, states/mixes, states/separate
 part proofs/maps, proofs/inputs, proofs/programs, proofs/factors
 part proofs/shapes, proofs/state_maps, proofs/state_words, proofs/recuts, proofs/state_inputs
 part proofs/state_programs, proofs/emitting

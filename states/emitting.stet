@@ -15,7 +15,8 @@ pub fn StateMap.to_program(self) -> StateProgram {
 
   // Those that swap a word's halves come last, so that they only win with fewer instructions.
   swapping = drafts.filter(draft => draft.swapping != draft.signed).map(draft => draft.swapping)
-  @with_signed_shifts(unsigned, [plain] + drafts.map(draft => draft.signed) + swapping)
+  proposals = [plain] + drafts.map(draft => draft.signed) + swapping
+  @with_own_programs(@with_signed_shifts(unsigned, proposals))
 }
 
 // The shortest of the plain program and the drafts without signed shifts.
