@@ -24,7 +24,7 @@ part states/shapes, states/maps, states/words, states/powers, states/recuts
 part states/inverses, states/inputs, states/programs, states/emitting, states/mixes, states/separate
 part proofs/maps, proofs/inputs, proofs/programs, proofs/factors
 part proofs/shapes, proofs/state_maps, proofs/state_words, proofs/recuts, proofs/state_inputs
-part proofs/state_programs, proofs/emitting
+part proofs/state_programs, proofs/emitting, proofs/separate
 
 // The number of bits in a word, from 1 to 64. A word is kept in the low bits of a u64.
 pub type Width = words.Width

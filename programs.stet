@@ -184,6 +184,7 @@ pub fn Program.run(self, word: u64) -> u64 {
 // How many shifts, rotations, masks and exclusive-ors the program's text has.
 pub fn Program.instruction_count(self) -> Int {
   claim never panics except [c_code.instruction_count]
+  claim result == @length()
 
   c_code.instruction_count(@operations, @width)
 }
@@ -201,6 +202,11 @@ pub spec fn Program.output(self, word: u64) -> u64 {
   require fits(word, @width)
 
   operations.after_all(@operations, word, @width)
+}
+
+// What `instruction_count` returns.
+pub spec fn Program.length(self) -> Int {
+  @operations.sum(operation => c_code.length(operation.terms, operation.constant, @width))
 }
 
 // Whether the program gives the map's output for every word.

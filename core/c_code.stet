@@ -25,6 +25,7 @@ pub fn instruction_count(list: [Operation], width: Width) -> Int {
   }
 
   claim result <= 3 * list.sum(operation => operation.terms.size)
+  claim result == list.sum(operation => length(operation.terms, operation.constant, width))
 
   var count = 0
   for operation in list {
@@ -36,6 +37,11 @@ pub fn instruction_count(list: [Operation], width: Width) -> Int {
   }
 
   count
+}
+
+// What one operation adds to that count.
+pub spec fn length(list: [Term], constant: u64, width: Width) -> Int {
+  max(list.sum(term => term_cost(term, width)) + Int(constant & ones(width) != 0) - 1, 0)
 }
 
 // A term's shift and mask, and the exclusive-or that adds it to others.

@@ -8,6 +8,9 @@ pub fn StateMap.to_program(self) -> StateProgram {
   claim result.reproduces(self)
   claim result.instruction_count() <= 3 * @shape.bits() * @shape.words
   claim result.is_same_or_shorter(@unsigned_program(@word_by_word(), mixed(self)))
+  claim if @own_programs() is some(programs) {
+    result.instruction_count() <= programs.sum(own => own.length())
+  }
 
   plain = @word_by_word()
   drafts = mixed(self)

@@ -131,6 +131,8 @@ fn Draft.change_word(edit self, index: Size, map: LinearMap) {
 
 // The same operations, done to one word of a state.
 fn Program.on_word(self, index: Size) -> List<StateOperation> {
+  claim is_on_word(result, @operations, index)
+
   @operations.map(operation => StateOperation {
     target: :word(index),
     operands: operation.terms.map(term => Operand { source: :word(index), term }),

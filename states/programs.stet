@@ -176,10 +176,12 @@ fn StateProgram.word_of(self, operation: StateOperation, variables: [StateWord])
 pub fn StateProgram.instruction_count(self) -> Int {
   require @is_well_formed()
   claim result <= @operations.sum(operation => operation.limit(@shape.width))
+  claim result == @length()
 
   var count = 0
   for at, operation in @operations {
     invariant count <= @operations[..at].sum(done => done.limit(@shape.width))
+    invariant count == @operations[..at].sum(done => done.length(@shape.width))
 
     count += c_code.instruction_count([operation.on_one_word()], @shape.width)
   }
@@ -196,6 +198,15 @@ fn StateOperation.on_one_word(self) -> Operation {
 pub spec fn StateProgram.output(self, state: [u64]) -> [u64] {
   machine = after_operations(@operations, state, @shape.width)
   range_list(0, @shape.words).map(index => machine.get(:word(index)))
+}
+
+// What `instruction_count` returns.
+pub spec fn StateProgram.length(self) -> Int {
+  @operations.sum(operation => operation.length(@shape.width))
+}
+
+spec fn StateOperation.length(self, width: Width) -> Int {
+  c_code.length(@operands.map(operand => operand.term), @constant, width)
 }
 
 // Whether the program gives the map's output for every state.

@@ -6,28 +6,91 @@ fn StateMap.with_own_programs(self, program: StateProgram) -> StateProgram {
   require program.is_well_formed()
   claim result.is_same_or_shorter(program)
   claim result == program or result.reproduces(self)
-
-  maps = @word_maps() else return program
-  var own = StateProgram { shape: @shape, operations: [] }
-  for index, map in maps { own.operations.append(map.to_program().on_word(index)) }
-  if own.instruction_count() < program.instruction_count() and own.to_map() == self {
-    own
-  } else {
-    program
+  claim if @own_programs() is some(programs) {
+    result.instruction_count() <= programs.sum(own => own.length())
   }
+
+  programs = @own_programs() else return program
+  joined = one_after_another(@shape, programs)
+  proof own_programs_reproduce(joined, programs, self)
+  if joined.instruction_count() < program.instruction_count() { joined } else { program }
 }
 
-// What's done to each word, or none if an output word depends on another input word than its own.
-fn StateMap.word_maps(self) -> List<LinearMap>? {
-  var maps = List<LinearMap>()
-  for index in 0..@shape.words {
-    output = @word(index)
-    for other in 0..@shape.words {
-      if other != index and output.reads(other) { return none }
-    }
-
-    maps.push(output.block(index).xor_constant(output.constant))
+// Each word's own program, if the words are separate.
+fn StateMap.own_programs(self) -> List<Program>? {
+  claim (result is not none) == @has_separate_words()
+  claim if result is some(programs) {
+    programs.size == @shape.words
+      and every index, program in programs { program == @own_map(index).to_program() }
   }
 
-  maps
+  claim if result is some(programs) { @is_done_by(programs) }
+
+  if not @has_separate_words() { return none }
+  var programs = List<Program>()
+  for index in 0..@shape.words {
+    invariant programs.size == index
+    invariant every done, program in programs { program == @own_map(done).to_program() }
+    invariant every done, program in programs { @is_word_done_by(done, program) }
+
+    programs.push(@own_map(index).to_program())
+  }
+
+  programs
+}
+
+// Whether no output word depends on another input word than its own.
+fn StateMap.has_separate_words(self) -> Bool {
+  claim result == every index in 0..@shape.words { @word(index).reads_only(index) }
+
+  for index in 0..@shape.words {
+    invariant every done in 0..index { @word(done).reads_only(done) }
+
+    output = @word(index)
+    for other in 0..@shape.words {
+      invariant every done in 0..other { done == index or not output.depends_on(done) }
+
+      if other != index and output.reads(other) { return false }
+    }
+  }
+
+  true
+}
+
+// What an output word makes of its own input word.
+fn StateMap.own_map(self, index: Size) -> LinearMap {
+  require index < @shape.words
+  claim result.width == @shape.width
+  claim if @word(index).reads_only(index) {
+    every state: List<u64> {
+      if @shape.fits(state) { @output(state)[index] == result.output(state[index]) }
+    }
+  } by {
+    separate_word_is_its_block(@word(index), result, index)
+  }
+
+  output = @word(index)
+  output.block(index).xor_constant(output.constant)
+}
+
+// Does each program to its own word.
+fn one_after_another(shape: Shape, programs: [Program]) -> StateProgram {
+  require programs.size == shape.words, every program in programs { program.width == shape.width }
+  claim result.shape == shape and result.is_well_formed()
+  claim result.length() == programs.sum(program => program.length())
+  claim has_done(result.operations, programs, programs.size, shape)
+
+  var joined = StateProgram { shape, operations: [] }
+  for index, program in programs {
+    invariant joined.shape == shape and joined.is_well_formed()
+    invariant joined.length() == programs[..index].sum(done => done.length())
+    invariant has_done(joined.operations, programs, index, shape)
+
+    added = program.on_word(index)
+    proof one_more_word(joined.operations, added, programs, index, shape)
+    proof same_length(added, program.operations, index, shape.width)
+    joined.operations.append(added)
+  }
+
+  joined
 }
