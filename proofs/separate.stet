@@ -30,9 +30,7 @@ proof fn picked_from_own_block(word: StateWord, map: LinearMap, state: [u64], in
       picked_from_block(word, map, state, index, map.width)
       matrix.image_of_narrow_word(map.matrix, state[index], map.width, 64)
     } else {
-      position_of(word.shape, n - 1, map.width - 1)
       prove not word.depends_on(n - 1)
-      unfold word.depends_on(n - 1)
       zeros_add_nothing(word.columns, word.shape.join(state), (n - 1) * map.width, n * map.width)
     }
   }
@@ -138,11 +136,8 @@ proof fn only_its_word_changes(
   if added.last() is some(last) {
     rest = added[..added.size - 1]
     only_its_word_changes(before, rest, own[..rest.size], index, state, width)
-    prove (before + added)[..before.size + rest.size] == before + rest
     machine = after_operations(before + rest, state, width)
     sum_of_one_source(machine, last.operands, own[rest.size].terms, :word(index))
-  } else {
-    prove before + added == before
   }
 }
 
@@ -153,7 +148,6 @@ proof fn same_length(list: [StateOperation], own: [Operation], index: Size, widt
 
   if list.last() is some(last) {
     same_length(list[..list.size - 1], own[..list.size - 1], index, width)
-    prove last.operands.map(operand => operand.term) == own[list.size - 1].terms
   }
 }
 

@@ -30,7 +30,6 @@ fn StateMap.own_programs(self) -> List<Program>? {
   var programs = List<Program>()
   for index in 0..@shape.words {
     invariant programs.size == index
-    invariant every done, program in programs { program == @own_map(done).to_program() }
     invariant every done, program in programs { @is_word_done_by(done, program) }
 
     programs.push(@own_map(index).to_program())
@@ -44,12 +43,8 @@ fn StateMap.has_separate_words(self) -> Bool {
   claim result == every index in 0..@shape.words { @word(index).reads_only(index) }
 
   for index in 0..@shape.words {
-    invariant every done in 0..index { @word(done).reads_only(done) }
-
     output = @word(index)
     for other in 0..@shape.words {
-      invariant every done in 0..other { done == index or not output.depends_on(done) }
-
       if other != index and output.reads(other) { return false }
     }
   }
@@ -82,8 +77,9 @@ fn one_after_another(shape: Shape, programs: [Program]) -> StateProgram {
 
   var joined = StateProgram { shape, operations: [] }
   for index, program in programs {
-    invariant joined.shape == shape and joined.is_well_formed()
     invariant joined.length() == programs[..index].sum(done => done.length())
+
+    // A word's program changes only that word, so the later words are still as they started.
     invariant has_done(joined.operations, programs, index, shape)
 
     added = program.on_word(index)

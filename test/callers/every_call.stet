@@ -120,7 +120,10 @@ pub proof fn word_laws(map: LinearMap, inputs: bitlinear.Inputs) {
   claim map.output(0) == map.constant
   claim inputs.get(0) is some(a) and inputs.get(1) is some(b) and a < b
 
+  // Citing a lemma has the release prove it, even if the claims above don't need it.
   bitlinear.zero_gives_the_constant(map)
+
+  // So does this.
   bitlinear.equality_is_agreement(map, map)
   bitlinear.inputs_come_smallest_first(inputs, 0, 1)
 }
@@ -129,6 +132,7 @@ pub proof fn state_laws(map: StateMap, inputs: bitlinear.StateInputs, state: Lis
   require inputs.has(state), inputs.index(state) == 0
   claim state == inputs.first()
 
+  // Again, this is only cited to have it proved.
   bitlinear.state_equality_is_agreement(map, map)
   bitlinear.states_come_smallest_first(inputs, state, inputs.first())
 }
