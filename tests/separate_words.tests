@@ -43,6 +43,17 @@ test "words with a constant, with an inverse and with no change keep their own l
   expect program.instruction_count() <= 27
 }
 
+test "a state keeps its list if the words' own lists are no shorter" {
+  x = identity(32)
+  maps = [x.xor_shift_left(5).xor_shift_right(3), x.xor_shift_right(7).xor_shift_left(2)]
+  expect "{side_by_side(maps).to_program()}" == """
+    s[1] ^= s[1] >> 7;
+    s[1] ^= s[1] << 2;
+    s[0] ^= s[0] << 5;
+    s[0] ^= s[0] >> 3;
+    """
+}
+
 // What's done to one word. Each kind may have a constant, and all but the first may lose bits.
 type Change = xorshifts(u64) | steps(List<Step>) | random(Density, u32) | spreading(u64)
 
