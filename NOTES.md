@@ -1,12 +1,10 @@
 # Notes
 
 ## Open questions
-- What does a signed shift count as on a word that's narrower than its C type, such as 12 bits? The
-  ticket says one instruction. C has to move the top bit up first, and mask the result. For now the
-  two shifts count as one, as a rotation's do, and the mask counts as it does after a left shift.
+None.
 
 ## Rules that must always hold
-Each holds for a state of several words, just as it does for a word.
+Each that's about a word holds for a state of several words too.
 1. A map does to every word just what the shifts, rotations, masks and exclusive-ors that built it
    would do, and adding or composing maps is the same as adding or chaining their outputs.
 2. A map raised to a power equals applying it that many times.
@@ -18,7 +16,7 @@ Each holds for a state of several words, just as it does for a word.
    outputs, powers, inverses, dependencies, and the inputs and their order are the same.
 8. Read as a two's-complement number of its width, a word after a signed right shift by n is that
    number divided by 2^n, rounded down.
-9. No map's list takes more instructions than it did before there was a signed shift.
+9. No map's list takes more instructions than it did in an earlier version of the package.
 10. A program that uses the package's calls rightly can be released.
 11. A state whose words each change on their own takes no more instructions than those words' own
     lists together.
@@ -34,6 +32,10 @@ Each holds for a state of several words, just as it does for a word.
 - A program needn't be the shortest. Of two, the shorter is the one with fewer instructions, and
   then fewer statements. A rotation or a signed shift counts as one instruction, and copying a word
   as none.
+- On a word that's narrower than its printed type, a signed shift counts as one instruction and its
+  mask as another. The shift that moves the word up first isn't counted.
+- Several steps of a CRC, and a signed shift that's chained with xorshifts, needn't get a short
+  list.
 - A map keeps the program that it had before there were signed shifts, unless the new one has fewer
   instructions. Fewer statements aren't enough. The same goes for a program that swaps a word's
   halves before or after its stages, and for a state's that's made of its words' own programs.
@@ -41,6 +43,9 @@ Each holds for a state of several words, just as it does for a word.
   shifts, signed shifts and rotations of a narrower word. It doesn't mask its argument.
 - A signed shift prints as `>>` on the signed type of the same size, with no branch or
   multiplication.
+- At 8, 16, 32 and 64 bits, interleaving a word's halves takes at most 14, 21, 28 and 35
+  instructions with the low half on the even bits, and at most one more on the odd bits. So do the
+  inverses.
 - A map prints as a row for each output bit, highest first, with its bit of the constant last.
   A state's map prints the same way, with the state read as one number.
 - A state has 1 to 32 words of one width, and at most 1,024 bits. Maps of different shapes are never

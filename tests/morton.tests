@@ -23,7 +23,10 @@ test "interleaving with the low half on the odd bits takes at most one more inst
   map = interleaving(width, :low_half_odd)
   expect map.to_program().instruction_count() <= limit
   expect map.inverse().to_program().instruction_count() <= limit
-  expect interleaving(width, :low_half_even).to_program().instruction_count() <= limit - 1
+
+  other = interleaving(width, :low_half_even)
+  expect other.to_program().instruction_count() <= limit - 1
+  expect other.inverse().to_program().instruction_count() <= limit - 1
 }
 
 type Halves = both | low | high
