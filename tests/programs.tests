@@ -108,3 +108,19 @@ test "the usual rearrangements of 64 bits take a few instructions for each power
   counts = maps.map(map => map.to_program().instruction_count())
   expect counts == [5 * 5 + 1, 2 * 5 + 1, 5 * 4, 5 * 4, 5 * 7, 5 * 7]
 }
+
+test "a list can have both a signed shift and a swap of the halves" {
+  map = moving_bits(8, bit => if bit == 5 { 7 } else if bit == 7 { 3 } else { none })
+  program = map.to_program()
+  expect map.apply(0xa0) == 0x88 and program.run(0xa0) == 0x88
+  expect "{program}" == "x = ((int8_t)x >> 2) & 0x88;\nx = (x << 4) | (x >> 4);"
+  expect program.instruction_count() == 3
+}
+
+test "the halves are swapped even if the width isn't a power of two" {
+  map = moving_bits(24, bit => [12, 15, 18, 21].find(bit))
+  program = map.to_program()
+  expect map.apply(0x209fff) == 0xb and program.run(0x209fff) == 0xb
+  expect program.instruction_count() == 10
+  expect "{program}".starts_with("x = ((x << 12) | (x >> 12)) & 0xffffff;\n")
+}

@@ -55,6 +55,16 @@ test "a state's map prints with its last word's top bit first" {
   expect "{map}" == "0000 + 1\n0110 + 0\n0010 + 0\n0001 + 0"
 }
 
+test "a state's map prints the constant of a word beyond the first 64 bits" {
+  s = bitlinear.state_words(Shape { words: 2, width: 64 })
+  text = "{bitlinear.from_words([s[0], s[1].xor_constant(0x8000_0000_0000_0001)])}"
+  rows = text.lines()
+  expect rows.size == 128
+  for at, row in rows {
+    expect row.ends_with(if at == 0 or at == 63 { "+ 1" } else { "+ 0" })
+  }
+}
+
 test "adding and composing maps adds and chains their states" (first: StateSample, seed: u32) {
   second = StateSample { ..first, seed }
   (a, b) = (first.model(), second.model())

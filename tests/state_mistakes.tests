@@ -130,3 +130,18 @@ test "a program that names a word or a temporary that doesn't exist is refused" 
     :to_c => _ = program.to_c("f")
   })
 }
+
+fn can_set(target: Variable) -> Bool {
+  operations: List<StateOperation> = [StateOperation { target, operands: [] }]
+  StateProgram { shape, temporaries: 1, operations }.is_well_formed()
+}
+
+test "a caller can ask whether a program is well formed, and isn't stopped if it's not" {
+  expect can_set(:word(2)) and can_set(:temporary(0))
+  expect not can_set(:word(3)) and not can_set(:temporary(1))
+}
+
+test "a caller can ask whether a state fits" {
+  expect shape.fits([31, 0, 31])
+  expect not shape.fits([1, 2]) and not shape.fits([1, 2, 32])
+}

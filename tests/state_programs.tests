@@ -106,3 +106,22 @@ test "a state of one word takes no more than the word's own program" (
     expect program.to_map().to_linear_map() == map
   }
 }
+
+test "of two lists with as many instructions, a state takes the one with fewer statements" {
+  var s = bitlinear.state_words(Shape { words: 2, width: 8 })
+  s[1] = s[1].add(s[0])
+  s[0] = s[0].xor_shift_right(3)
+  map = bitlinear.from_words(s)
+  program = map.to_program()
+  expect map.apply([0x80, 1]) == [0x90, 0x81] and program.run([0x80, 1]) == [0x90, 0x81]
+  expect "{program}" == "s[1] ^= s[0];\ns[0] ^= s[0] >> 3;" and program.instruction_count() == 3
+}
+
+test "a state's list doesn't swap a word's halves if that saves no instruction" {
+  columns: List<u64> = [4, 64, 8, 128, 1, 16, 2, 32, 1025, 2052, 16, 4160, 0, 256, 512, 0]
+  map = bitlinear.from_columns(columns).recut(Shape { words: 2, width: 8 })
+  program = map.to_program()
+  expect map.apply([1, 1]) == [5, 4] and program.run([1, 1]) == [5, 4]
+  expect program.instruction_count() == 35 and program.operations.size == 3
+  expect "{program}".starts_with("uint8_t t0 = 0;\nt0 = (s[1] << 4) | (s[1] >> 4);\n")
+}
