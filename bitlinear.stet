@@ -19,7 +19,7 @@ import ./core/wide_lookup
 import ./core/wide_matrix
 import ./core/words { every_bit, fits, ones, unit }
 
-part steps, powers, inverses, inputs, programs, factors, routes
+part steps, powers, inverses, inputs, programs, emitting, factors, routes
 part states/shapes, states/maps, states/words, states/powers, states/recuts
 part states/inverses, states/inputs, states/programs, states/emitting, states/mixes, states/separate
 part proofs/maps, proofs/inputs, proofs/programs, proofs/factors
