@@ -21,10 +21,11 @@ import ./core/words { every_bit, fits, ones, unit }
 
 part steps, powers, inverses, inputs, programs, emitting, factors, routes
 part states/shapes, states/maps, states/words, states/powers, states/recuts
-part states/inverses, states/inputs, states/programs, states/emitting, states/mixes, states/separate
+part states/inverses, states/inputs, states/programs, states/blocks
+part states/emitting, states/plain, states/mixes, states/signs, states/separate
 part proofs/maps, proofs/inputs, proofs/programs, proofs/factors
 part proofs/shapes, proofs/state_maps, proofs/state_words, proofs/recuts, proofs/state_inputs
-part proofs/state_programs, proofs/emitting, proofs/separate
+part proofs/state_programs, proofs/blocks, proofs/plain, proofs/separate
 
 // The number of bits in a word, from 1 to 64. A word is kept in the low bits of a u64.
 pub type Width = words.Width

@@ -1,4 +1,4 @@
-// Why an emitted program reproduces its map.
+// Why a word's plain program reproduces its map.
 part of bitlinear
 
 proof fn one_operation_reproduces(program: Program, map: LinearMap) {

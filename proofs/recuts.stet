@@ -63,43 +63,3 @@ proof fn number_of_one_word(shape: Shape, state: [u64]) {
   require state.size == 1
   claim shape.number(state) == state[0]
 }
-
-// Whether the map has just those of the word's columns that one of the state's words picks from.
-spec fn LinearMap.is_block_of(self, word: StateWord, index: Int) -> Bool {
-  0 <= index < word.shape.words and @width == word.shape.width and every i in 0..@width {
-    0 <= index * @width + i < word.columns.size and @matrix[i] == word.columns[index * @width + i]
-  }
-}
-
-proof fn picked_from_block(word: StateWord, block: LinearMap, state: [u64], index: Size, n: Int) {
-  spec start = index * block.width
-  spec vector = word.shape.join(state)
-
-  require word.shape.fits(state), block.is_block_of(word, index), 0 <= n <= block.width
-
-  claim start + n <= word.columns.size
-    and picked(word.columns, vector, start + n)
-      == picked(word.columns, vector, start) ^ matrix.partial_image(block.matrix, state[index], n)
-
-  position_of(word.shape, index, max(n - 1, 0))
-  if n > 0 {
-    picked_from_block(word, block, state, index, n - 1)
-    words.associate(
-      picked(word.columns, vector, start),
-      matrix.partial_image(block.matrix, state[index], n - 1),
-      block.matrix[n - 1],
-    )
-  }
-}
-
-proof fn one_word_is_its_block(word: StateWord, linear: LinearMap) {
-  require word.shape.words == 1, linear.is_block_of(word, 0), linear.constant == word.constant
-  claim every state: List<u64> {
-    if word.shape.fits(state) { word.output(state) == linear.output(state[0]) }
-  } by {
-    if word.shape.fits(state) {
-      picked_from_block(word, linear, state, 0, linear.width)
-      matrix.image_of_narrow_word(linear.matrix, state[0], linear.width, 64)
-    }
-  }
-}

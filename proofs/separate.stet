@@ -1,48 +1,6 @@
 // Why the words' own programs, one after another, reproduce a state's map in as many instructions.
 part of bitlinear
 
-spec fn StateWord.reads_only(self, index: Int) -> Bool {
-  every other in 0..@shape.words { other == index or not @depends_on(other) }
-}
-
-proof fn separate_word_is_its_block(word: StateWord, map: LinearMap, index: Size) {
-  require word.reads_only(index), map.is_block_of(word, index), map.constant == word.constant
-  claim every state: List<u64> {
-    if word.shape.fits(state) { word.output(state) == map.output(state[index]) }
-  } by {
-    if word.shape.fits(state) {
-      picked_from_own_block(word, map, state, index, word.shape.words)
-    }
-  }
-}
-
-// Of the first n words, only the word's own adds anything.
-proof fn picked_from_own_block(word: StateWord, map: LinearMap, state: [u64], index: Size, n: Int) {
-  require word.shape.is_state(state), 0 <= n <= word.shape.words
-  require word.reads_only(index), map.is_block_of(word, index)
-  claim n * map.width <= word.columns.size
-    and picked(word.columns, word.shape.join(state), n * map.width)
-      == if index < n { image(map.matrix, state[index]) } else { 0 }
-
-  if n > 0 {
-    picked_from_own_block(word, map, state, index, n - 1)
-    if n - 1 == index {
-      picked_from_block(word, map, state, index, map.width)
-      matrix.image_of_narrow_word(map.matrix, state[index], map.width, 64)
-    } else {
-      prove not word.depends_on(n - 1)
-      zeros_add_nothing(word.columns, word.shape.join(state), (n - 1) * map.width, n * map.width)
-    }
-  }
-}
-
-proof fn zeros_add_nothing(columns: [u64], vector: Vector, start: Int, end: Int) {
-  require 0 <= start <= end <= columns.size, every i in start..end { (columns.get(i) else 0) == 0 }
-  claim picked(columns, vector, end) == picked(columns, vector, start)
-
-  if end > start { zeros_add_nothing(columns, vector, start, end - 1) }
-}
-
 // Whether the program turns this input word into this output word, for every state.
 spec fn StateMap.is_word_done_by(self, index: Int, program: Program) -> Bool {
   0 <= index < @shape.words and program.width == @shape.width and every state: List<u64> {
@@ -69,20 +27,6 @@ spec fn has_done(list: [StateOperation], programs: [Program], done: Int, shape: 
       }
     }
   }
-}
-
-// Whether these are the word's operations, done to one word of a state.
-spec fn is_on_word(list: [StateOperation], own: [Operation], index: Size) -> Bool {
-  list.size == own.size and every at, operation in list { operation.is_on_word(own[at], index) }
-}
-
-spec fn StateOperation.is_on_word(self, own: Operation, index: Size) -> Bool {
-  @target == :word(index)
-    and @constant == own.constant
-    and @operands.size == own.terms.size
-    and every at, operand in @operands {
-      operand.source == :word(index) and operand.term == own.terms[at]
-    }
 }
 
 proof fn one_more_word(

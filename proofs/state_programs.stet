@@ -1,4 +1,4 @@
-// What a state's program means, and why an emitted one reproduces its map.
+// What a state's program means, and the terms and lemmas that the proofs about programs share.
 part of bitlinear
 
 // A state as it was at the start, and the variables that have been set since.
@@ -88,4 +88,52 @@ proof fn words_give_the_output(
   } by {
     prove list[..program.shape.words][index].output(state) == map.output(state)[index]
   }
+}
+
+proof fn sum_of_more(machine: Machine, before: [Operand], added: [Operand]) {
+  claim machine.sum_of(before + added) == machine.sum_of(before) ^ machine.sum_of(added)
+
+  if added.last() is some(last) {
+    rest = added[..added.size - 1]
+    sum_of_more(machine, before, rest)
+    prove (before + added)[..before.size + rest.size] == before + rest
+    words.associate(
+      machine.sum_of(before),
+      machine.sum_of(rest),
+      last.term.value(machine.get(last.source), machine.width),
+    )
+  }
+}
+
+proof fn sum_of_one_source(machine: Machine, operands: [Operand], list: [Term], source: Variable) {
+  require operands.size == list.size,
+    every i, operand in operands { operand.source == source and operand.term == list[i] }
+  claim machine.sum_of(operands) == operations.sum_of(list, machine.get(source), machine.width)
+
+  if list.size > 0 {
+    sum_of_one_source(machine, operands[..list.size - 1], list[..list.size - 1], source)
+  }
+}
+
+// The most instructions that an operation can take.
+spec fn StateOperation.limit(self, width: Width) -> Int {
+  if @operands.size == 1 and @operands[0].term == terms.whole_word(width) and @constant == 0 {
+    0
+  } else {
+    3 * @operands.size
+  }
+}
+
+// Whether these are the word's operations, done to one word of a state.
+spec fn is_on_word(list: [StateOperation], own: [Operation], index: Size) -> Bool {
+  list.size == own.size and every at, operation in list { operation.is_on_word(own[at], index) }
+}
+
+spec fn StateOperation.is_on_word(self, own: Operation, index: Size) -> Bool {
+  @target == :word(index)
+    and @constant == own.constant
+    and @operands.size == own.terms.size
+    and every at, operand in @operands {
+      operand.source == :word(index) and operand.term == own.terms[at]
+    }
 }

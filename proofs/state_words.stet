@@ -27,6 +27,13 @@ proof fn picked_from_zeros(columns: [u64], vector: Vector, n: Int) {
   if n > 0 { picked_from_zeros(columns, vector, n - 1) }
 }
 
+proof fn zeros_add_nothing(columns: [u64], vector: Vector, start: Int, end: Int) {
+  require 0 <= start <= end <= columns.size, every i in start..end { (columns.get(i) else 0) == 0 }
+  claim picked(columns, vector, end) == picked(columns, vector, start)
+
+  if end > start { zeros_add_nothing(columns, vector, start, end - 1) }
+}
+
 proof fn picked_from_sum(sum: [u64], a: [u64], b: [u64], vector: Vector, n: Int) {
   require 0 <= n <= sum.size, a.size == sum.size, b.size == sum.size
   require every i, column in sum { column == a[i] ^ b[i] }

@@ -1,5 +1,5 @@
 // Looks for a way to write a state's map as changes to one word at a time. It's Gaussian
-// elimination on whole words, where each entry of the matrix is a one-word map, called a block.
+// elimination on whole words, with a block for each entry of the matrix.
 // `to_program` checks whatever it proposes.
 part of bitlinear
 
@@ -127,15 +127,4 @@ fn Draft.change_word(edit self, index: Size, map: LinearMap) {
   @unsigned.operations.append(unsigned.on_word(index))
   @signed.operations.append(signed.on_word(index))
   @swapping.operations.append(map.with_halves_swapped(signed).on_word(index))
-}
-
-// The same operations, done to one word of a state.
-fn Program.on_word(self, index: Size) -> List<StateOperation> {
-  claim is_on_word(result, @operations, index)
-
-  @operations.map(operation => StateOperation {
-    target: :word(index),
-    operands: operation.terms.map(term => Operand { source: :word(index), term }),
-    constant: operation.constant,
-  })
 }

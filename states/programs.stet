@@ -194,6 +194,17 @@ fn StateOperation.on_one_word(self) -> Operation {
   Operation { terms: @operands.map(operand => operand.term), constant: @constant }
 }
 
+// The same operations, done to one word of a state.
+fn Program.on_word(self, index: Size) -> List<StateOperation> {
+  claim is_on_word(result, @operations, index)
+
+  @operations.map(operation => StateOperation {
+    target: :word(index),
+    operands: operation.terms.map(term => Operand { source: :word(index), term }),
+    constant: operation.constant,
+  })
+}
+
 // What `run` returns.
 pub spec fn StateProgram.output(self, state: [u64]) -> [u64] {
   machine = after_operations(@operations, state, @shape.width)

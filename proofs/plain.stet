@@ -1,40 +1,6 @@
 // Why the program that every state's map has reproduces it, within the limit.
 part of bitlinear
 
-// The most instructions that an operation can take.
-spec fn StateOperation.limit(self, width: Width) -> Int {
-  if @operands.size == 1 and @operands[0].term == terms.whole_word(width) and @constant == 0 {
-    0
-  } else {
-    3 * @operands.size
-  }
-}
-
-proof fn sum_of_more(machine: Machine, before: [Operand], added: [Operand]) {
-  claim machine.sum_of(before + added) == machine.sum_of(before) ^ machine.sum_of(added)
-
-  if added.last() is some(last) {
-    rest = added[..added.size - 1]
-    sum_of_more(machine, before, rest)
-    prove (before + added)[..before.size + rest.size] == before + rest
-    words.associate(
-      machine.sum_of(before),
-      machine.sum_of(rest),
-      last.term.value(machine.get(last.source), machine.width),
-    )
-  }
-}
-
-proof fn sum_of_one_source(machine: Machine, operands: [Operand], list: [Term], source: Variable) {
-  require operands.size == list.size,
-    every i, operand in operands { operand.source == source and operand.term == list[i] }
-  claim machine.sum_of(operands) == operations.sum_of(list, machine.get(source), machine.width)
-
-  if list.size > 0 {
-    sum_of_one_source(machine, operands[..list.size - 1], list[..list.size - 1], source)
-  }
-}
-
 // Whether each word of the state that this word reads is in its source.
 spec fn StateWord.can_be_read(self, sources: [Variable], state: [u64], machine: Machine) -> Bool {
   machine.width == @shape.width
@@ -43,12 +9,6 @@ spec fn StateWord.can_be_read(self, sources: [Variable], state: [u64], machine: 
     and every index, source in sources {
       not @depends_on(index) or machine.get(source) == state[index]
     }
-}
-
-// What `reads` returns.
-spec fn StateWord.depends_on(self, index: Int) -> Bool {
-  opaque
-  any i in index * @shape.width..(index + 1) * @shape.width { (@columns.get(i) else 0) != 0 }
 }
 
 proof fn one_more_block(
