@@ -1,5 +1,5 @@
 // Shifts, rotations, masks and exclusive-ors of bit words, as values that compose, invert and take
-// huge powers, inverses, and turn back into short lists of operations.
+// huge powers, and turn back into short lists of operations.
 
 pub module
 
@@ -9,7 +9,7 @@ import ./core/c_code
 import ./core/echelon
 import ./core/elimination { Reduction }
 import ./core/lookup
-import ./core/matrix { Matrix, image, is_within }
+import ./core/matrix { Matrix, clutter, image, is_within }
 import ./core/operations
 import ./core/signs
 import ./core/terms

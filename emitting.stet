@@ -17,8 +17,8 @@ pub fn LinearMap.to_program(self) -> Program {
 
 // What the searches propose, none of which has a signed shift.
 fn LinearMap.proposals(self) -> List<Program> {
-  linear_part = @xor_constant(@constant)
-  (factored(linear_part) + routed(linear_part)).map(list => @adding_constant(list))
+  linear_part = @without_constant()
+  (factored(linear_part) + routed(linear_part)).map(list => @program_with_constant(list))
 }
 
 // The shortest program that the proposals lead to, with signed shifts or without.
@@ -35,8 +35,8 @@ fn LinearMap.with_halves_swapped(self, program: Program) -> Program {
   claim result.is_same_or_shorter(program)
   claim result == program or result.reproduces(self)
 
-  lists = routed_with_a_swap(@xor_constant(@constant))
-  swapping = @best_program(lists.map(list => @adding_constant(list)))
+  lists = routed_with_a_swap(@without_constant())
+  swapping = @best_program(lists.map(list => @program_with_constant(list)))
   if swapping.instruction_count() < program.instruction_count() { swapping } else { program }
 }
 
@@ -98,15 +98,16 @@ fn LinearMap.single_operation(self) -> Program {
   program
 }
 
-// The program that does operations which were found for the matrix alone, and adds the constant.
-fn LinearMap.adding_constant(self, list: [Operation]) -> Program {
-  Program { width: @width, operations: with_constant(list, @constant, @width) }
-}
+// The searches only look at the matrix.
+fn LinearMap.without_constant(self) -> LinearMap { LinearMap { ..self, constant: 0 } }
 
-fn with_constant(list: [Operation], constant: u64, width: Width) -> List<Operation> {
-  if constant == 0 { return list }
-  last = list.last() else Operation { terms: [terms.whole_word(width)] }
-  list[..max(list.size - 1, 0)] + [Operation { ..last, constant }]
+// The program that does operations which were found for the matrix alone, and adds the map's
+// constant in the last of them.
+fn LinearMap.program_with_constant(self, list: [Operation]) -> Program {
+  if @constant == 0 { return Program { width: @width, operations: list } }
+  last = list.last() else Operation { terms: [terms.whole_word(@width)] }
+  operations = list[..max(list.size - 1, 0)] + [Operation { ..last, constant: @constant }]
+  Program { width: @width, operations }
 }
 
 // Programs are ranked by their instructions, and then by their statements.

@@ -52,46 +52,34 @@ fn factorings(map: LinearMap) -> List<Factoring> {
 fn Factoring.peel(self, edit beam: List<Factoring>) {
   claim if @middle.is_one_to_one() and all_invertible(old beam) { all_invertible(beam) }
 
-  limit = clutter(@middle)
+  limit = clutter(@middle.matrix)
   for xorshift in likely_xorshifts(@middle) {
     undo = xorshift_map(xorshift.undoing(@middle.width), @middle.width)
     without_first = undo.then(@middle)
     proof chain_is_one_to_one(without_first, undo, @middle)
-    if clutter(without_first) < limit {
+    if clutter(without_first.matrix) < limit {
       offer(edit beam, Factoring { ..self, before: @before + [xorshift], middle: without_first })
     }
 
     without_last = @middle.then(undo)
     proof chain_is_one_to_one(without_last, @middle, undo)
-    if clutter(without_last) < limit {
+    if clutter(without_last.matrix) < limit {
       offer(edit beam, Factoring { ..self, middle: without_last, after: [xorshift] + @after })
     }
   }
 }
 
-// Keeps the factorings whose middles are simplest.
+// Keeps the factorings whose middles have the least clutter. Going by entries alone misses about
+// one chain of three xorshifts in ten.
 fn offer(edit beam: List<Factoring>, take factoring: Factoring) {
   claim if (old factoring).middle.is_one_to_one() and all_invertible(old beam) {
     all_invertible(beam)
   }
 
   if beam.any(kept => kept.middle == factoring.middle) { return }
-  score = clutter(factoring.middle)
-  beam.insert(beam.partition_point(kept => clutter(kept.middle) <= score), factoring)
+  score = clutter(factoring.middle.matrix)
+  beam.insert(beam.partition_point(kept => clutter(kept.middle.matrix) <= score), factoring)
   beam.truncate(beam_size)
-}
-
-// The number of diagonals that the matrix uses, and then of its entries. Going by entries alone
-// misses about one chain of three xorshifts in ten.
-fn clutter(map: LinearMap) -> (Int, Int) {
-  var lefts: u64 = 0, rights: u64 = 0, entries = 0
-  for i, column in map.matrix {
-    lefts |= column >> i
-    rights |= (column <<% (63 - i)) <<% 1
-    entries += column.count_ones()
-  }
-
-  (lefts.count_ones() + rights.count_ones(), entries)
 }
 
 // Every plain xorshift, and each that's masked as the matrix's own diagonal is.

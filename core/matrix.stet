@@ -37,6 +37,23 @@ pub fn sum(a: Matrix, b: Matrix) -> Matrix {
   columns
 }
 
+// How much a matrix has in it: the diagonals that it uses, each of which is one shift, and the bits
+// that are set. The diagonals are compared first.
+pub data Clutter { diagonals: Int, entries: Int }
+
+Clutter is Ordered
+
+pub fn clutter(matrix: Matrix) -> Clutter {
+  var lefts: u64 = 0, rights: u64 = 0, entries = 0
+  for i, column in matrix {
+    lefts |= column >> i
+    rights |= (column <<% (63 - i)) <<% 1
+    entries += column.count_ones()
+  }
+
+  Clutter { diagonals: lefts.count_ones() + rights.count_ones(), entries }
+}
+
 // What a matrix turns a word into.
 pub spec fn image(matrix: Matrix, word: u64) -> u64 { partial_image(matrix, word, 64) }
 

@@ -9,13 +9,13 @@ spec fn LinearMap.is_block_of(self, word: StateWord, index: Int) -> Bool {
 }
 
 // What `reads` returns.
-spec fn StateWord.depends_on(self, index: Int) -> Bool {
+spec fn StateWord.is_affected_by(self, index: Int) -> Bool {
   opaque
   any i in index * @shape.width..(index + 1) * @shape.width { (@columns.get(i) else 0) != 0 }
 }
 
 spec fn StateWord.reads_only(self, index: Int) -> Bool {
-  every other in 0..@shape.words { other == index or not @depends_on(other) }
+  every other in 0..@shape.words { other == index or not @is_affected_by(other) }
 }
 
 proof fn picked_from_block(word: StateWord, block: LinearMap, state: [u64], index: Size, n: Int) {
@@ -76,7 +76,7 @@ proof fn picked_from_own_block(word: StateWord, map: LinearMap, state: [u64], in
       picked_from_block(word, map, state, index, map.width)
       matrix.image_of_narrow_word(map.matrix, state[index], map.width, 64)
     } else {
-      prove not word.depends_on(n - 1)
+      prove not word.is_affected_by(n - 1)
       zeros_add_nothing(word.columns, word.shape.join(state), (n - 1) * map.width, n * map.width)
     }
   }

@@ -7,7 +7,7 @@ spec fn StateWord.can_be_read(self, sources: [Variable], state: [u64], machine: 
     and @shape.is_state(state)
     and sources.size == @shape.words
     and every index, source in sources {
-      not @depends_on(index) or machine.get(source) == state[index]
+      not @is_affected_by(index) or machine.get(source) == state[index]
     }
 }
 
@@ -29,7 +29,7 @@ proof fn one_more_block(
 
   picked_from_block(word, block, state, index, block.width)
   matrix.image_of_narrow_word(block.matrix, state[index], block.width, 64)
-  if not word.depends_on(index) { matrix.image_by_zero(block.matrix, state[index]) }
+  if not word.is_affected_by(index) { matrix.image_by_zero(block.matrix, state[index]) }
 }
 
 // Whether the first few words have their new values, and the rest can still be worked out.

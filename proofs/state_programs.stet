@@ -116,7 +116,7 @@ proof fn sum_of_one_source(machine: Machine, operands: [Operand], list: [Term], 
 }
 
 // The most instructions that an operation can take.
-spec fn StateOperation.limit(self, width: Width) -> Int {
+spec fn StateOperation.max_length(self, width: Width) -> Int {
   if @operands.size == 1 and @operands[0].term == terms.whole_word(width) and @constant == 0 {
     0
   } else {

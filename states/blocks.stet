@@ -12,7 +12,7 @@ fn StateWord.block(self, index: Size) -> LinearMap {
 
 fn StateWord.reads(self, index: Size) -> Bool {
   require index < @shape.words
-  claim result == @depends_on(index)
+  claim result == @is_affected_by(index)
 
   @block(index).matrix != matrix.zero
 }

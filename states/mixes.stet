@@ -68,15 +68,16 @@ fn untangled(map: StateMap) -> Untangling {
 // The pivot that's likely to add the fewest diagonals to the other blocks (Markowitz's rule), or
 // none if the outputs that aren't done have no block with an inverse.
 fn best_pivot(outputs: [StateWord], is_done: [Bool]) -> Pivot? {
-  weights = outputs.map(word => List.filled_by(outputs.size, input => weight(word.block(input))))
+  diagonals =
+    outputs.map(word => List.filled_by(outputs.size, input => word.block(input).diagonals()))
   var best: Pivot? = none, lowest = (0, 0)
-  for output, row in weights {
+  for output, row in diagonals {
     if is_done[output] { continue }
     for input, own in row {
       block = outputs[output].block(input)
       inverse = block.inverse() catch Collision { .. } { continue }
-      rest_of_column = weights.sum(other => other[input]) - own
-      score = (weight(inverse) * (row.sum() - own) * (1 + rest_of_column), rest_of_column)
+      rest_of_column = diagonals.sum(other => other[input]) - own
+      score = (inverse.diagonals() * (row.sum() - own) * (1 + rest_of_column), rest_of_column)
       if best is none or score < lowest {
         best = Pivot { output, input, block, inverse }
         lowest = score
@@ -87,8 +88,7 @@ fn best_pivot(outputs: [StateWord], is_done: [Bool]) -> Pivot? {
   best
 }
 
-// The number of diagonals that a block uses.
-fn weight(block: LinearMap) -> Int { clutter(block).0 }
+fn LinearMap.diagonals(self) -> Int { clutter(@matrix).diagonals }
 
 fn Mix.undoing(self) -> Mix {
   match self {

@@ -15,7 +15,8 @@ fn StateMap.word_by_word(self) -> StateProgram {
   for index, output in outputs {
     invariant program.shape == @shape and program.is_well_formed()
     invariant program.has_sources(sources, index) and program.temporaries <= index
-    invariant program.operations.sum(done => done.limit(@shape.width)) <= 3 * @shape.bits() * index
+    invariant program.operations.sum(done => done.max_length(@shape.width))
+      <= 3 * @shape.bits() * index
     invariant is_partway(program.operations, outputs, sources, index, @shape)
 
     if output == inputs[index] { continue }
@@ -77,7 +78,7 @@ fn StateWord.assignment(self, target: Variable, sources: [Variable]) -> StateOpe
 }
 
 fn copying(target: Variable, source: Variable, width: Width) -> StateOperation {
-  claim result.target == target and result.limit(width) == 0
+  claim result.target == target and result.max_length(width) == 0
   claim every operand in result.operands { operand.source == source }
   claim result.copies(source, width) by { whole_word_is_a_copy(result, source, width) }
 

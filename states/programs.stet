@@ -175,12 +175,12 @@ fn StateProgram.word_of(self, operation: StateOperation, variables: [StateWord])
 // How many shifts, rotations, masks and exclusive-ors the operations have. A copy has none.
 pub fn StateProgram.instruction_count(self) -> Int {
   require @is_well_formed()
-  claim result <= @operations.sum(operation => operation.limit(@shape.width))
+  claim result <= @operations.sum(operation => operation.max_length(@shape.width))
   claim result == @length()
 
   var count = 0
   for at, operation in @operations {
-    invariant count <= @operations[..at].sum(done => done.limit(@shape.width))
+    invariant count <= @operations[..at].sum(done => done.max_length(@shape.width))
     invariant count == @operations[..at].sum(done => done.length(@shape.width))
 
     count += c_code.instruction_count([operation.on_one_word()], @shape.width)
