@@ -19,7 +19,7 @@ import ./core/wide_lookup
 import ./core/wide_matrix
 import ./core/words { every_bit, fits, ones, unit }
 
-part steps, powers, inverses, inputs, programs, emitting, factors, routes
+part steps, powers, inverses, inputs, programs, choice, emitting, factors, routes
 part states/shapes, states/maps, states/words, states/powers, states/recuts
 part states/inverses, states/inputs, states/programs, states/blocks
 part states/emitting, states/plain, states/mixes, states/signs, states/separate

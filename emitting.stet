@@ -1,4 +1,4 @@
-// Turning a map back into shifts, masks and exclusive-ors.
+// Turning a map back into shifts, masks and exclusive-ors. choice.stet says which program wins.
 part of bitlinear
 
 // Operations that reproduce the map. They're the fewest that a short search finds, which may not be
@@ -9,74 +9,37 @@ pub fn LinearMap.to_program(self) -> Program {
   claim terminates
   claim result.reproduces(self)
   claim result.instruction_count() <= 3 * @width
-  claim result.is_same_or_shorter(@unsigned_program(@proposals()))
-  claim result.is_same_or_shorter(@best_program(@proposals()))
+  claim result.is_same_or_shorter(@winners().signed)
 
-  @with_halves_swapped(@best_program(@proposals()))
+  @winners().overall
 }
 
-// What the searches propose, none of which has a signed shift.
-fn LinearMap.proposals(self) -> List<Program> {
+// A word's best program after the unsigned round, after the signed one, and after them all.
+type Winners { unsigned: Program, signed: Program, overall: Program }
+
+fn LinearMap.winners(self) -> Winners {
+  claim result.overall.reproduces(self)
+  claim result.unsigned.instruction_count() <= 3 * @width
+  claim result.signed.is_same_or_shorter(result.unsigned)
+  claim result.overall.is_same_or_shorter(result.signed)
+
   linear_part = @without_constant()
-  (factored(linear_part) + routed(linear_part)).map(list => @program_with_constant(list))
+  found = (factored(linear_part) + routed(linear_part)).map(list => @program_with_constant(list))
+  swapped = routed_with_a_swap(linear_part).map(list => @program_with_constant(list))
+
+  plain = Leader { program: @single_operation(), round: :unsigned }
+  unsigned = plain.after(:unsigned, found, self)
+  signed = unsigned.after(:signed, found.map(program => program.with_signed_shifts()), self)
+  overall = signed
+    .after(:swapped, swapped, self)
+    .after(:swapped_signed, swapped.map(program => program.with_signed_shifts()), self)
+  Winners { unsigned: unsigned.program, signed: signed.program, overall: overall.program }
 }
 
-// The shortest program that the proposals lead to, with signed shifts or without.
-fn LinearMap.best_program(self, proposals: [Program]) -> Program {
-  claim result.reproduces(self)
-  claim result.instruction_count() <= 3 * @width
-  claim result.is_same_or_shorter(@unsigned_program(proposals))
-
-  @with_signed_shifts(@unsigned_program(proposals), proposals)
-}
-
-// Keeps the program, unless one that swaps the word's halves has fewer instructions.
-fn LinearMap.with_halves_swapped(self, program: Program) -> Program {
-  claim result.is_same_or_shorter(program)
-  claim result == program or result.reproduces(self)
-
-  lists = routed_with_a_swap(@without_constant())
-  swapping = @best_program(lists.map(list => @program_with_constant(list)))
-  if swapping.instruction_count() < program.instruction_count() { swapping } else { program }
-}
-
-// The shortest of the proposals as they are, and the plain operation.
-fn LinearMap.unsigned_program(self, proposals: [Program]) -> Program {
-  claim result.reproduces(self)
-  claim result.instruction_count() <= 3 * @width
-
-  var best = @single_operation()
-  for program in proposals {
-    // A proposal is only taken once it has been turned back into this very map.
-    invariant best.reproduces(self)
-
-    // The plain operation is within the limit, and only a shorter program replaces it.
-    invariant best.instruction_count() <= 3 * @width
-
-    if program.size() < best.size() and program.to_map() == self { best = program }
-  }
-
-  best
-}
-
-// Keeps the unsigned program, unless signed shifts give a proposal fewer instructions than it has.
-fn LinearMap.with_signed_shifts(self, unsigned: Program, proposals: [Program]) -> Program {
-  proved require unsigned.reproduces(self)
-  claim result.reproduces(self) and result.is_same_or_shorter(unsigned)
-
-  var best = copy unsigned
-  for proposal in proposals {
-    // Only a program that's been checked, and has fewer instructions, replaces the best.
-    invariant best.reproduces(self) and best.is_same_or_shorter(unsigned)
-
-    operations = proposal.operations.flat_map(operation => signed_operations(operation, @width))
-    program = Program { width: @width, operations }
-    if program.instruction_count() < best.instruction_count() and program.to_map() == self {
-      best = program
-    }
-  }
-
-  best
+// A program that does what this one does, with signed shifts if those make it shorter.
+fn Program.with_signed_shifts(self) -> Program {
+  operations = @operations.flat_map(operation => signed_operations(operation, @width))
+  Program { width: @width, operations }
 }
 
 // Operations that do what this one does, with signed shifts if those make it shorter.
@@ -109,6 +72,3 @@ fn LinearMap.program_with_constant(self, list: [Operation]) -> Program {
   operations = list[..max(list.size - 1, 0)] + [Operation { ..last, constant: @constant }]
   Program { width: @width, operations }
 }
-
-// Programs are ranked by their instructions, and then by their statements.
-fn Program.size(self) -> (Int, Int) { (@instruction_count(), @operations.size) }

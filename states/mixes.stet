@@ -121,10 +121,8 @@ fn Draft.extend(edit self, list: [StateOperation]) {
 
 // The search for a word's program is the slow part, so the three programs share it.
 fn Draft.change_word(edit self, index: Size, map: LinearMap) {
-  proposals = map.proposals()
-  unsigned = map.unsigned_program(proposals)
-  signed = map.with_signed_shifts(unsigned, proposals)
-  @unsigned.operations.append(unsigned.on_word(index))
-  @signed.operations.append(signed.on_word(index))
-  @swapping.operations.append(map.with_halves_swapped(signed).on_word(index))
+  winners = map.winners()
+  @unsigned.operations.append(winners.unsigned.on_word(index))
+  @signed.operations.append(winners.signed.on_word(index))
+  @swapping.operations.append(winners.overall.on_word(index))
 }
