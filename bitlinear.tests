@@ -66,10 +66,12 @@ test "every program that's proposed for a state is right" (
 
   map = from_words(s[1..] + [s[0].xor_constant(constant & ones(width))])
   for draft in mixed(map) {
-    expect draft.unsigned.to_map() == map and signed_program(draft.signed).to_map() == map
+    expect draft.program(winners => winners.unsigned).to_map() == map
+    expect draft.program(winners => winners.signed).with_signed_shifts().to_map() == map
+    expect draft.program(winners => winners.overall).with_signed_shifts().to_map() == map
   }
 
-  expect signed_program(map.word_by_word()).to_map() == map
+  expect map.word_by_word().with_signed_shifts().to_map() == map
 }
 
 test "terms that are rewritten with signed shifts have the same sum, and fewer instructions" (
@@ -85,7 +87,7 @@ test "terms that are rewritten with signed shifts have the same sum, and fewer i
 
   map = Program { width, operations: [Operation { terms: list }] }.to_map()
   plain = map.single_operation()
-  program = Program { width, operations: signed_operations(plain.operations[0], width) }
+  program = plain.with_signed_shifts()
   expect program.to_map() == map
   expect program == plain or program.instruction_count() < plain.instruction_count()
 }

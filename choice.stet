@@ -9,9 +9,9 @@ table Round      | counts_statements: Bool {
   unsigned       | true
   // The same, rewritten with signed shifts.
   signed         | false
-  // Stages that swap the word's halves first or last. A state has no such round of its own.
+  // For a word, stages that swap its halves first or last.
   swapped        | true
-  // Those, rewritten with signed shifts.
+  // Those, or a state's programs in which a word's halves are swapped, with signed shifts.
   swapped_signed | false
   // For a state whose words each change on their own, their own programs one after another.
   separate_words | false
@@ -19,25 +19,8 @@ table Round      | counts_statements: Bool {
 
 // The lowest rank wins.
 fn Round.rank(self, program: any Candidate) -> (Int, Int, Int) {
-  (
-    program.instructions(),
-    Int(self),
-    if @counts_statements { program.statement_count() } else { 0 },
-  )
-}
-
-// A word's program or a state's.
-trait Candidate {
-  type Map
-  instructions(self) -> Int
-  statement_count(self) -> Int
-  comes_to(self, map: Self.Map) -> Bool
-}
-
-Program is Candidate {
-  fn instructions(self) -> Int { @instruction_count() }
-  fn statement_count(self) -> Int { @operations.size }
-  fn comes_to(self, map: LinearMap) -> Bool { @to_map() == map }
+  statements = if @counts_statements { program.statement_count() } else { 0 }
+  (program.instruction_count(), Int(self), statements)
 }
 
 // The best program so far, and the round that it's from.
@@ -47,15 +30,59 @@ fn Leader.loses_to<P: Candidate>(self, rival: P, round: Round) -> Bool {
   round.rank(rival) < @round.rank(@program)
 }
 
-// The leader after a round's proposals. The searches aren't proved right, so a proposal is only
-// taken once it has been turned back into this very map.
+// The leader after a round's proposals. The searches aren't proved to be right, so a proposal is
+// only taken once it has been turned back into this very map.
 fn Leader.after<P: Candidate + Copy>(self, round: Round, proposals: [P], map: P.Map) -> Leader<P> {
+  claim identical(result, self) or result.has_replaced(self, round, map)
+
   var leader = copy self
   for program in proposals {
+    invariant identical(leader, self) or leader.has_replaced(self, round, map)
+
     if leader.loses_to(program, round) and program.comes_to(map) {
       leader = Leader { program, round }
     }
   }
 
   leader
+}
+
+// Whether this is a right program from the round, which is no longer than the earlier leader, and
+// is shorter if that's from an earlier round.
+spec fn Leader.has_replaced<P: Candidate>(
+  self,
+  earlier: Leader<P>,
+  round: Round,
+  map: P.Map,
+) -> Bool {
+  @round == round
+    and @program.reproduces(map)
+    and @program.length() <= earlier.program.length()
+    and (Int(earlier.round) >= Int(round) or @program.length() < earlier.program.length())
+}
+
+// What the choice needs of a word's program or a state's.
+trait Candidate {
+  type Map
+  instruction_count(self) -> Int
+  statement_count(self) -> Int
+  comes_to(self, map: Self.Map) -> Bool
+  spec length(self) -> Int
+  spec reproduces(self, map: Self.Map) -> Bool
+}
+
+Program is Candidate {
+  fn instruction_count(self) -> Int { @instruction_count() }
+  fn statement_count(self) -> Int { @operations.size }
+  fn comes_to(self, map: LinearMap) -> Bool { @to_map() == map }
+  spec fn length(self) -> Int { @length() }
+  spec fn reproduces(self, map: LinearMap) -> Bool { @reproduces(map) }
+}
+
+StateProgram is Candidate {
+  fn instruction_count(self) -> Int { @instruction_count() }
+  fn statement_count(self) -> Int { @operations.size }
+  fn comes_to(self, map: StateMap) -> Bool { @to_map() == map }
+  spec fn length(self) -> Int { @length() }
+  spec fn reproduces(self, map: StateMap) -> Bool { @reproduces(map) }
 }

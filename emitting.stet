@@ -19,7 +19,7 @@ type Winners { unsigned: Program, signed: Program, overall: Program }
 
 fn LinearMap.winners(self) -> Winners {
   claim result.overall.reproduces(self)
-  claim result.unsigned.instruction_count() <= 3 * @width
+  claim result.unsigned.length() <= 3 * @width
   claim result.signed.is_same_or_shorter(result.unsigned)
   claim result.overall.is_same_or_shorter(result.signed)
 

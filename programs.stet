@@ -107,5 +107,5 @@ pub spec fn Program.reproduces(self, map: LinearMap) -> Bool {
 
 // Whether the program is the other one, or has fewer instructions.
 pub spec fn Program.is_same_or_shorter(self, other: Program) -> Bool {
-  self == other or @instruction_count() < other.instruction_count()
+  self == other or @length() < other.length()
 }

@@ -41,7 +41,13 @@ pub fn instruction_count(list: [Operation], width: Width) -> Int {
 
 // What one operation adds to that count.
 pub spec fn length(list: [Term], constant: u64, width: Width) -> Int {
+  claim result <= 3 * list.size
+
   max(list.sum(term => term_cost(term, width)) + Int(constant & ones(width) != 0) - 1, 0)
+}
+
+pub proof fn copy_is_free(list: [Term], width: Width) {
+  claim if list.size == 1 and list[0] == terms.whole_word(width) { length(list, 0, width) == 0 }
 }
 
 // A term's shift and mask, and the exclusive-or that adds it to others.

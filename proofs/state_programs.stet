@@ -117,6 +117,10 @@ proof fn sum_of_one_source(machine: Machine, operands: [Operand], list: [Term], 
 
 // The most instructions that an operation can take.
 spec fn StateOperation.max_length(self, width: Width) -> Int {
+  claim @length(width) <= result by {
+    c_code.copy_is_free(@operands.map(operand => operand.term), width)
+  }
+
   if @operands.size == 1 and @operands[0].term == terms.whole_word(width) and @constant == 0 {
     0
   } else {

@@ -1,4 +1,5 @@
-// Turning a state's map back into shifts, masks and exclusive-ors.
+// Turning a state's map back into shifts, masks and exclusive-ors. choice.stet says which program
+// wins.
 part of bitlinear
 
 // Operations that reproduce the map. They're the fewest that a short search finds, which may not be
@@ -7,65 +8,37 @@ pub fn StateMap.to_program(self) -> StateProgram {
   claim terminates
   claim result.reproduces(self)
   claim result.instruction_count() <= 3 * @shape.bits() * @shape.words
-  claim result.is_same_or_shorter(@unsigned_program(@word_by_word(), mixed(self)))
+  claim result.is_same_or_shorter(@unsigned_leader(@word_by_word(), mixed(self)).program)
   claim if @own_programs() is some(programs) {
     result.instruction_count() <= programs.sum(own => own.length())
   }
 
-  plain = @word_by_word()
-  drafts = mixed(self)
-  unsigned = @unsigned_program(plain, drafts)
+  (plain, drafts) = (@word_by_word(), mixed(self))
+  signed = [plain] + drafts.map(draft => draft.program(winners => winners.signed))
 
-  // Those that swap a word's halves come last, so that they only win with fewer instructions.
-  swapping = drafts.filter(draft => draft.swapping != draft.signed).map(draft => draft.swapping)
-  proposals = [plain] + drafts.map(draft => draft.signed) + swapping
-  @with_own_programs(@with_signed_shifts(unsigned, proposals))
-}
+  // Most drafts swap no word's halves, and needn't be tried again.
+  swapped = drafts
+    .map(draft => draft.program(winners => winners.overall))
+    .filter(program => not signed.has(program))
 
-// The shortest of the plain program and the drafts without signed shifts.
-fn StateMap.unsigned_program(self, plain: StateProgram, drafts: [Draft]) -> StateProgram {
-  proved require plain.reproduces(self),
-    plain.instruction_count() <= 3 * @shape.bits() * @shape.words
-  claim result.reproduces(self)
-  claim result.instruction_count() <= 3 * @shape.bits() * @shape.words
+  leader = @unsigned_leader(plain, drafts)
+    .after(:signed, signed.map(program => program.with_signed_shifts()), self)
+    .after(:swapped_signed, swapped.map(program => program.with_signed_shifts()), self)
 
-  var best = copy plain
-  for draft in drafts {
-    // A proposal is only taken once it has been turned back into this very map.
-    invariant best.reproduces(self)
-
-    // The plain program is within the limit, and only a shorter one replaces it.
-    invariant best.instruction_count() <= 3 * @shape.bits() * @shape.words
-
-    program = draft.unsigned
-    if program.size() < best.size() and program.to_map() == self { best = program }
+  // This one is proved to be right, so it isn't turned back into a map.
+  if @separate_program() is some(joined) and leader.loses_to(joined, :separate_words) {
+    return joined
   }
 
-  best
+  leader.program
 }
 
-// Keeps the unsigned program, unless signed shifts give a proposal fewer instructions than it has.
-fn StateMap.with_signed_shifts(
-  self,
-  unsigned: StateProgram,
-  proposals: [StateProgram],
-) -> StateProgram {
-  proved require unsigned.reproduces(self)
-  claim result.reproduces(self) and result.is_same_or_shorter(unsigned)
+// The best program without signed shifts.
+fn StateMap.unsigned_leader(self, plain: StateProgram, drafts: [Draft]) -> Leader<StateProgram> {
+  proved require plain.reproduces(self)
+  claim result.round == :unsigned and result.program.reproduces(self)
+  claim result.program.length() <= plain.length()
 
-  var best = copy unsigned
-  for proposal in proposals {
-    // Only a program that's been checked, and has fewer instructions, replaces the best.
-    invariant best.reproduces(self) and best.is_same_or_shorter(unsigned)
-
-    program = signed_program(proposal)
-    if program.instruction_count() < best.instruction_count() and program.to_map() == self {
-      best = program
-    }
-  }
-
-  best
+  proposals = drafts.map(draft => draft.program(winners => winners.unsigned))
+  Leader { program: plain, round: :unsigned }.after(:unsigned, proposals, self)
 }
-
-// Programs are ranked by their instructions, and then by their statements.
-fn StateProgram.size(self) -> (Int, Int) { (@instruction_count(), @operations.size) }

@@ -16,21 +16,26 @@ type Untangling { mixes: List<Mix>, rest: StateMap }
 // A block that has an inverse, so that an input word can be read off an output word.
 type Pivot { output: Size, input: Size, block: LinearMap, inverse: LinearMap }
 
-// One program three times over. Where a word is changed on its own, the first has no signed shifts,
-// the second may have them, and the third may also swap the word's halves.
-type Draft { unsigned: StateProgram, signed: StateProgram, swapping: StateProgram }
+// A program that's settled but for the words that it changes on their own. Each round of the choice
+// gives those a different one of their winners, so the slow search for them is only done once.
+type Draft { shape: Shape, temporaries: Size = 0, pieces: List<Piece> }
+type Piece = settled(List<StateOperation>) | word_change(Size, Winners)
 
 // Proposes programs for a map.
 fn mixed(map: StateMap) -> List<Draft> {
-  if map.shape.words == 1 {
-    var draft = Draft.of(StateProgram { shape: map.shape, operations: [] })
-    draft.change_word(0, map.to_linear_map())
-    return [draft]
+  shape = map.shape
+  if shape.words == 1 {
+    return [Draft { shape, pieces: [:word_change(0, map.to_linear_map().winners())] }]
   }
 
   forward = untangled(map)
-  var by_undoing = Draft.of(forward.rest.word_by_word())
-  for mix in reverse forward.mixes { by_undoing.mix(mix.undoing()) }
+  start = forward.rest.word_by_word()
+  undoing = forward.mixes.reversed().map(mix => mix.undoing().piece())
+  by_undoing = Draft {
+    shape,
+    temporaries: start.temporaries,
+    pieces: [Piece.settled(start.operations)] + undoing,
+  }
 
   // What undoes a generator's step is dense, and is better found from the step itself.
   backward = untangled(map.inverse() catch StateCollision { .. } { return [by_undoing] })
@@ -39,9 +44,13 @@ fn mixed(map: StateMap) -> List<Draft> {
   }
 
   ending = rest.word_by_word()
-  var by_doing = Draft.of(StateProgram { ..ending, operations: [] })
-  for mix in backward.mixes { by_doing.mix(mix) }
-  by_doing.extend(ending.operations)
+  doing = backward.mixes.map(mix => mix.piece())
+  by_doing = Draft {
+    shape,
+    temporaries: ending.temporaries,
+    pieces: doing + [:settled(ending.operations)],
+  }
+
   [by_undoing, by_doing]
 }
 
@@ -97,32 +106,26 @@ fn Mix.undoing(self) -> Mix {
   }
 }
 
-fn Draft.of(program: StateProgram) -> Draft {
-  Draft { unsigned: program, signed: program, swapping: program }
-}
-
-fn Draft.mix(edit self, mix: Mix) {
-  match mix {
-    :replace(word, map, _) => @change_word(word, map)
+fn Mix.piece(self) -> Piece {
+  match self {
+    :replace(word, map, _) => :word_change(word, map.winners())
     :add(word, source, map) => {
       itself = Operand { source: :word(word), term: terms.whole_word(map.width) }
-      @extend([
-        StateOperation { target: :word(word), operands: [itself] + map.operands(:word(source)) },
-      ])
+      operands = [itself] + map.operands(:word(source))
+      :settled([StateOperation { target: :word(word), operands }])
     }
   }
 }
 
-fn Draft.extend(edit self, list: [StateOperation]) {
-  @unsigned.operations.extend(list)
-  @signed.operations.extend(list)
-  @swapping.operations.extend(list)
-}
+// The draft's program, in which each word is changed by the winner that `pick` gives.
+fn Draft.program(self, pick: fn(Winners) -> Program) -> StateProgram {
+  var program = StateProgram { shape: @shape, temporaries: @temporaries, operations: [] }
+  for piece in @pieces {
+    match piece {
+      :settled(list) => program.operations.extend(list)
+      :word_change(index, winners) => program.operations.append(pick(winners).on_word(index))
+    }
+  }
 
-// The search for a word's program is the slow part, so the three programs share it.
-fn Draft.change_word(edit self, index: Size, map: LinearMap) {
-  winners = map.winners()
-  @unsigned.operations.append(winners.unsigned.on_word(index))
-  @signed.operations.append(winners.signed.on_word(index))
-  @swapping.operations.append(winners.overall.on_word(index))
+  program
 }

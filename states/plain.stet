@@ -5,7 +5,7 @@ part of bitlinear
 // bit of the state.
 fn StateMap.word_by_word(self) -> StateProgram {
   claim result.reproduces(self)
-  claim result.instruction_count() <= 3 * @shape.bits() * @shape.words
+  claim result.length() <= 3 * @shape.bits() * @shape.words
 
   (outputs, inputs) = (@words(), state_words(@shape))
   var program = StateProgram { shape: @shape, operations: [] }

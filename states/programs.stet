@@ -229,7 +229,5 @@ pub spec fn StateProgram.reproduces(self, map: StateMap) -> Bool {
 
 // Whether the program is the other one, or has fewer instructions.
 pub spec fn StateProgram.is_same_or_shorter(self, other: StateProgram) -> Bool {
-  @is_well_formed()
-    and other.is_well_formed()
-    and (self == other or @instruction_count() < other.instruction_count())
+  @is_well_formed() and other.is_well_formed() and (self == other or @length() < other.length())
 }

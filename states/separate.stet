@@ -1,19 +1,17 @@
 // The program for a state whose words each change on their own.
 part of bitlinear
 
-// Keeps the program, unless the words' own programs do the same in fewer instructions.
-fn StateMap.with_own_programs(self, program: StateProgram) -> StateProgram {
-  require program.is_well_formed()
-  claim result.is_same_or_shorter(program)
-  claim result == program or result.reproduces(self)
+// The words' own programs one after another, if the words are separate.
+fn StateMap.separate_program(self) -> StateProgram? {
+  claim if result is some(joined) { joined.reproduces(self) }
   claim if @own_programs() is some(programs) {
-    result.instruction_count() <= programs.sum(own => own.length())
+    result is some(joined) and joined.length() == programs.sum(own => own.length())
   }
 
-  programs = @own_programs() else return program
+  programs = try @own_programs()
   joined = one_after_another(@shape, programs)
   proof own_programs_reproduce(joined, programs, self)
-  if joined.instruction_count() < program.instruction_count() { joined } else { program }
+  joined
 }
 
 // Each word's own program, if the words are separate.

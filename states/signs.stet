@@ -4,10 +4,10 @@ part of bitlinear
 // A program that does what this one does, with signed shifts if those make it shorter. Each
 // source's terms are rewritten on their own, and one that has to be rotated first gets a new
 // temporary.
-fn signed_program(proposal: StateProgram) -> StateProgram {
-  width = proposal.shape.width
-  var program = StateProgram { ..proposal, operations: [] }
-  for operation in proposal.operations {
+fn StateProgram.with_signed_shifts(self) -> StateProgram {
+  width = @shape.width
+  var program = StateProgram { ..self, operations: [] }
+  for operation in @operations {
     var operands = List<Operand>()
     for group in operation.operands.chunks_by(operand => operand.source) {
       rewrite = signs.shortened(group.map(operand => operand.term), width) else {
