@@ -39,18 +39,6 @@ proof fn picked_from_block(word: StateWord, block: LinearMap, state: [u64], inde
   }
 }
 
-proof fn one_word_is_its_block(word: StateWord, linear: LinearMap) {
-  require word.shape.words == 1, linear.is_block_of(word, 0), linear.constant == word.constant
-  claim every state: List<u64> {
-    if word.shape.fits(state) { word.output(state) == linear.output(state[0]) }
-  } by {
-    if word.shape.fits(state) {
-      picked_from_block(word, linear, state, 0, linear.width)
-      matrix.image_of_narrow_word(linear.matrix, state[0], linear.width, 64)
-    }
-  }
-}
-
 proof fn separate_word_is_its_block(word: StateWord, map: LinearMap, index: Size) {
   require word.reads_only(index), map.is_block_of(word, index), map.constant == word.constant
   claim every state: List<u64> {

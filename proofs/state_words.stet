@@ -20,13 +20,6 @@ proof fn picked_fits(word: StateWord, vector: Vector, n: Int) {
   }
 }
 
-proof fn picked_from_zeros(columns: [u64], vector: Vector, n: Int) {
-  require 0 <= n <= columns.size, every column in columns { column == 0 }
-  claim picked(columns, vector, n) == 0
-
-  if n > 0 { picked_from_zeros(columns, vector, n - 1) }
-}
-
 proof fn zeros_add_nothing(columns: [u64], vector: Vector, start: Int, end: Int) {
   require 0 <= start <= end <= columns.size, every i in start..end { (columns.get(i) else 0) == 0 }
   claim picked(columns, vector, end) == picked(columns, vector, start)

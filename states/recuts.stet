@@ -30,7 +30,7 @@ pub fn StateMap.to_linear_map(self) -> LinearMap {
   single = @recut(Shape { words: 1, width: @shape.bits() })
   whole = single.word(0)
   map = from_columns(whole.columns, whole.constant)
-  proof one_word_is_its_block(whole, map)
+  proof separate_word_is_its_block(whole, map, 0)
   proof agrees_by_one_word(self, single, map)
   map
 }

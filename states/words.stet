@@ -97,7 +97,7 @@ fn constant_word(shape: Shape, constant: u64) -> StateWord {
     if shape.fits(state) { result.output(state) == constant }
   } by {
     if shape.fits(state) {
-      picked_from_zeros(result.columns, shape.join(state), shape.bits())
+      zeros_add_nothing(result.columns, shape.join(state), 0, shape.bits())
     }
   }
 

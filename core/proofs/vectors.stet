@@ -13,11 +13,6 @@ pub proof fn same_bits(a: Vector, b: Vector) {
   }
 }
 
-pub proof fn bit_of_limb(vector: Vector, limb: Int, bit: Int) {
-  require 0 <= limb < 16, 0 <= bit < 64
-  claim vector.bit(64 * limb + bit) == has_bit(vector.limbs[limb], bit)
-}
-
 pub proof fn zero_has_no_bits() {
   claim every i in 0..1024 { not zero.bit(i) }
 }
