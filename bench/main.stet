@@ -1,26 +1,19 @@
 // Times each call on dense maps of 64 bits, and on dense maps of states.
 import big
-import bitlinear { Shape, StateMap }
+import bitlinear { Shape }
 import random
 import extra/timing
-
-fn random_word(edit rng: random.Rng) -> u64 {
-  (u64(rng.below(1 << 32)) << 32) | u64(rng.below(1 << 32))
-}
+import ../tests/samples { random_word }
+import ../tests/state_samples { dense_state_map, random_state }
 
 fn random_words(edit rng: random.Rng, count: Size) -> List<u64> {
-  List.filled_by(count, _ => random_word(edit rng))
-}
-
-fn random_state_map(edit rng: random.Rng, shape: Shape) -> StateMap {
-  columns = List.filled_by(shape.bits(), _ => random_words(edit rng, shape.words))
-  bitlinear.state_from_columns(shape, columns, random_words(edit rng, shape.words))
+  List.filled_by(count, _ => random_word(edit rng, 64))
 }
 
 fn time_states(edit rng: random.Rng, shape: Shape) {
-  maps = timing.inputs(List.filled_by(2, _ => random_state_map(edit rng, shape)))
-  dense = random_state_map(edit rng, shape)
-  states = timing.inputs(List.filled_by(100, _ => random_words(edit rng, shape.words)))
+  maps = timing.inputs(List.filled_by(2, _ => dense_state_map(edit rng, shape)))
+  dense = dense_state_map(edit rng, shape)
+  states = timing.inputs(List.filled_by(100, _ => random_state(edit rng, shape)))
   report = timing.run((edit bench) => {
     bench.time("apply", states, state => dense.apply(state))
     bench.time("then", maps, map => map.then(dense))

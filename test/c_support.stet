@@ -4,10 +4,6 @@ import exec
 import io
 import random
 
-pub fn random_word(edit rng: random.Rng, width: Width) -> u64 {
-  ((u64(rng.below(1 << 32)) << 32) | u64(rng.below(1 << 32))) >> (64 - width)
-}
-
 // Every shift and rotation that a term can have, including those by the width or more.
 pub fn every_shift() -> List<Shift> {
   var shifts = List<Shift>()

@@ -2,7 +2,8 @@
 // that of a program that's written by hand with `run`.
 import bitlinear { LinearMap, Operation, Program, Term, Width }
 import random
-import ./c_support { every_shift, narrowest_type, random_operation, random_word, run_c }
+import ../tests/samples { random_word }
+import ./c_support { every_shift, narrowest_type, random_operation, run_c }
 
 // A program, and what its C function has to return for each of the words that are tried.
 type Case { program: Program, outputs: List<u64> }

@@ -3,14 +3,12 @@
 import big { Nat }
 import bitlinear { Operand, Shape, StateMap, StateOperation, StateProgram, Term, Variable, Width }
 import random
-import ./c_support { narrowest_type, random_operation, random_word, run_c }
+import ../tests/samples { random_word }
+import ../tests/state_samples { dense_state_map, random_state }
+import ./c_support { narrowest_type, random_operation, run_c }
 
 // A state's program, and what its C function has to turn a state into.
 type StateCase { program: StateProgram, input: List<u64>, output: List<u64> }
-
-fn random_state(edit rng: random.Rng, shape: Shape) -> List<u64> {
-  List.filled_by(shape.words, _ => random_word(edit rng, shape.width))
-}
 
 fn state_program_by_hand(edit rng: random.Rng, shape: Shape) -> StateProgram {
   variables = List.filled_by(shape.words, index => Variable.word(index)) + [Variable.temporary(0)]
@@ -31,11 +29,6 @@ fn state_program_by_hand(edit rng: random.Rng, shape: Shape) -> StateProgram {
   operands = [Variable.word(0), :temporary(0)].map(source => Operand { source, term: whole })
   operations.push(StateOperation { target: :word(0), operands })
   StateProgram { shape, temporaries: 1, operations }
-}
-
-fn dense_state_map(edit rng: random.Rng, shape: Shape) -> StateMap {
-  columns = List.filled_by(shape.bits(), _ => random_state(edit rng, shape))
-  bitlinear.state_from_columns(shape, columns, random_state(edit rng, shape))
 }
 
 fn sample_state_maps(edit rng: random.Rng, width: Width) -> List<StateMap> {

@@ -51,6 +51,11 @@ pub fn random_model(shape: Shape, density: Density, seed: u32) -> StateModel {
   StateModel { shape, columns, constant }
 }
 
+pub fn dense_state_map(edit rng: random.Rng, shape: Shape) -> StateMap {
+  columns = List.filled_by(shape.bits(), _ => random_state(edit rng, shape))
+  bitlinear.state_from_columns(shape, columns, random_state(edit rng, shape))
+}
+
 pub fn StateSample.shape(self) -> Shape { @size.shape() }
 
 pub fn StateSample.model(self) -> StateModel { random_model(@shape(), @density, @seed) }

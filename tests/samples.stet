@@ -1,4 +1,5 @@
-// Maps for tests to try, each with a plain model that shares no code with the package.
+// Maps for tests to try, each with a plain model that shares no code with the package. This is an
+// ordinary module, since the scripts and the benchmark can't import a .tests file.
 import bitlinear { LinearMap, Width }
 import random
 
