@@ -1,8 +1,8 @@
 // Has a C compiler run the printed code for states at every width. A map's code has to agree with
 // `apply`, and that of a program that's written by hand with `run`.
-import big { Nat }
 import bitlinear { Operand, Shape, StateMap, StateOperation, StateProgram, Term, Variable, Width }
 import random
+import ../tests/known_state_maps { doubling, two_to_the, xoroshiro128 }
 import ../tests/samples { random_word }
 import ../tests/state_samples { dense_state_map, random_state }
 import ./c_support { narrowest_type, random_operation, run_c }
@@ -60,12 +60,7 @@ fn case_of(edit rng: random.Rng, map: StateMap) -> StateCase {
 
 // xoroshiro128's jump, and the longest programs that there are.
 fn large_cases() -> List<StateCase> {
-  var s = bitlinear.state_words(Shape { words: 2, width: 64 })
-  s[1] = s[1].add(s[0])
-  s[0] = s[0].rotate_left(24).add(s[1]).add(s[1].shift_left(16))
-  s[1] = s[1].rotate_left(37)
-  program = bitlinear.from_words(s).big_power(Nat.from_u64(1).shl(64)).to_program()
-
+  program = xoroshiro128().big_power(two_to_the(64)).to_program()
   var rng = random.new(1)
   var cases: List<StateCase> = [
     StateCase { program, input: [1, 2], output: [0x66fbd4be1df0a7b5, 0x830c3ddbb4aa3172] },
@@ -78,15 +73,8 @@ fn large_cases() -> List<StateCase> {
   cases
 }
 
-// Doubling a number of two words in GF(2^128).
 fn doubling_case() -> StateCase {
-  s = bitlinear.state_words(Shape { words: 2, width: 64 })
-  t = s[1].shift_right_signed(63).mask(0x87)
-  map = bitlinear.from_words([
-    s[0].shift_left(1).add(t),
-    s[1].shift_left(1).add(s[0].shift_right(63)),
-  ])
-  StateCase { program: map.to_program(), input: [1 << 63, 1 << 63], output: [0x87, 1] }
+  StateCase { program: doubling().to_program(), input: [1 << 63, 1 << 63], output: [0x87, 1] }
 }
 
 fn state_cases(width: Width) -> List<StateCase> {

@@ -53,12 +53,3 @@ fn next_bit(bits: [Bool], step: Step, i: Int) -> Bool {
     :xor_shift_right(n, mask) => bits[i] != (i + n < bits.size and bits[i + n] and is_set(mask, i))
   }
 }
-
-// Marsaglia's generators, from "Xorshift RNGs" (2003).
-pub fn xorshift32() -> LinearMap {
-  bitlinear.identity(32).xor_shift_left(13).xor_shift_right(17).xor_shift_left(5)
-}
-
-pub fn xorshift64() -> LinearMap {
-  bitlinear.identity(64).xor_shift_left(13).xor_shift_right(7).xor_shift_left(17)
-}

@@ -1,53 +1,9 @@
-// Generators of several words, each copied from its source a line at a time.
+// Generators of several words, against their known outputs.
 import big { Nat }
-import bitlinear { Distance, Shape, StateMap, from_words, state_identity, state_words }
-
-pub fn xorshift128() -> StateMap {
-  [a, b, c, d] = state_words(Shape { words: 4, width: 32 }) else panic("it has four words")
-  t = a.xor_shift_left(11)
-  from_words([b, c, d, d.xor_shift_right(19).add(t).add(t.shift_right(8))])
+import bitlinear { state_identity }
+import ./known_state_maps {
+  marsaglia_seed, small_register, two_to_the, xoroshiro128, xorshift1024, xorshift128, xoshiro256,
 }
-
-pub fn xoroshiro(width: bitlinear.Width, a: Distance, b: Distance, c: Distance) -> StateMap {
-  var s = state_words(Shape { words: 2, width })
-  s[1] = s[1].add(s[0])
-  s[0] = s[0].rotate_left(a).add(s[1]).add(s[1].shift_left(b))
-  s[1] = s[1].rotate_left(c)
-  from_words(s)
-}
-
-pub fn xoroshiro128() -> StateMap { xoroshiro(64, 24, 16, 37) }
-
-pub fn xoshiro(width: bitlinear.Width, a: Distance, b: Distance) -> StateMap {
-  var s = state_words(Shape { words: 4, width })
-  t = s[1].shift_left(a)
-  s[2] = s[2].add(s[0])
-  s[3] = s[3].add(s[1])
-  s[1] = s[1].add(s[2])
-  s[0] = s[0].add(s[3])
-  s[2] = s[2].add(t)
-  s[3] = s[3].rotate_left(b)
-  from_words(s)
-}
-
-pub fn xoshiro256() -> StateMap { xoshiro(64, 17, 45) }
-
-pub fn xorshift1024() -> StateMap {
-  s = state_words(Shape { words: 16, width: 64 })
-  t = s[0].xor_shift_left(31)
-  from_words(s[1..] + [t.xor_shift_right(11).add(s[15].xor_shift_right(30))])
-}
-
-// A register of three words of 5 bits, with a constant in its feedback.
-pub fn small_register() -> StateMap {
-  s = state_words(Shape { words: 3, width: 5 })
-  t = s[0].add(s[2].rotate_left(2)).xor_constant(9)
-  from_words([s[1], s[2], t])
-}
-
-pub fn two_to_the(exponent: Size) -> Nat { Nat.from_u64(1).shl(exponent) }
-
-pub const marsaglia_seed: List<u64> = [123456789, 362436069, 521288629, 88675123]
 
 test "xorshift128 steps and jumps" {
   step = xorshift128()

@@ -1,5 +1,5 @@
 import bitlinear { Collision, identity }
-import ./chains { xorshift64 }
+import ./known_maps { xorshift64 }
 import ./samples { Sample, cut }
 
 test "inversion succeeds exactly, or gives two words with one output" (sample: Sample, word: u64) {

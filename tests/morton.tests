@@ -1,15 +1,6 @@
-import bitlinear { LinearMap, Shape, Width, from_columns }
+import bitlinear { LinearMap, Shape, Width }
+import ./known_maps { Order, interleaving }
 import ./samples { cut }
-
-// Which of the output's bits a word's low half goes to. Both are in use for Morton codes.
-pub type Order = low_half_even | low_half_odd
-
-pub fn interleaving(width: Width, order: Order) -> LinearMap {
-  (half, low) = (width / 2, Int(order == :low_half_odd))
-  from_columns(List.filled_by(width, bit => {
-    u64(1) << if bit < half { 2 * bit + low } else { 2 * (bit - half) + 1 - low }
-  }))
-}
 
 test "the low half goes to the odd bits, by the map and by its list" {
   map = interleaving(64, :low_half_odd)

@@ -1,6 +1,6 @@
 import big { Nat }
 import bitlinear { identity }
-import ./chains { xorshift32, xorshift64 }
+import ./known_maps { xorshift32, xorshift64 }
 import ./samples { Sample, cut }
 
 test "a power equals applying the map that many times" (sample: Sample, times: u8, word: u64) {

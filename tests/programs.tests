@@ -1,5 +1,6 @@
 import bitlinear { Operation, Program, Term, Width, identity }
-import ./chains { Step, chain, walk, xorshift32, xorshift64 }
+import ./chains { Step, chain, walk }
+import ./known_maps { interleaving, moving_bits, spread, xorshift32, xorshift64 }
 import ./samples { Sample, cut }
 
 // An operation is linear, so it's right on every word if it's right on 0 and on each single bit.
@@ -79,14 +80,6 @@ test "a program is never longer than a rotation, a mask and an xor for each bit"
   expect sample.map().to_program().instruction_count() <= 3 * sample.width
 }
 
-fn moving_bits(width: Width, destination: fn(Int) -> Int?) -> bitlinear.LinearMap {
-  bitlinear.from_columns(List.filled_by(width, bit => if destination(bit) is some(to) {
-    u64(1) << to
-  } else {
-    0
-  }))
-}
-
 test "16 bits are reversed in four stages" {
   expect "{moving_bits(16, bit => 15 - bit).to_program()}" == """
     x = ((x << 1) & 0xaaaa) ^ ((x >> 1) & 0x5555);
@@ -99,10 +92,9 @@ test "16 bits are reversed in four stages" {
 test "the usual rearrangements of 64 bits take a few instructions for each power of two" {
   reversal = moving_bits(64, bit => 63 - bit)
   byte_swap = moving_bits(64, bit => bit ^ 56)
-  spread = moving_bits(64, bit => if bit < 32 { 2 * bit } else { none })
   pack_thirds = moving_bits(64, bit => if bit % 3 == 0 { bit / 3 } else { none })
-  interleave = moving_bits(64, bit => if bit < 32 { 2 * bit } else { 2 * (bit - 32) + 1 })
-  maps = [reversal, byte_swap, spread, pack_thirds, interleave, interleave.inverse()]
+  interleave = interleaving(64, :low_half_even)
+  maps = [reversal, byte_swap, spread(64), pack_thirds, interleave, interleave.inverse()]
 
   // A stage takes 5 to swap, 1 to swap halves, 4 to move bits one way and 7 to move them both ways.
   counts = maps.map(map => map.to_program().instruction_count())

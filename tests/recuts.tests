@@ -1,7 +1,7 @@
 // How the bits are cut into words never changes an answer.
 import big { Nat }
 import bitlinear { Shape, from_words, identity, state_words }
-import ./generators { small_register, xoroshiro128 }
+import ./known_state_maps { small_register, two_to_the, xoroshiro128 }
 import ./samples { Sample, cut, is_set }
 import ./state_samples { StateSample, seeded_state, zeros }
 
@@ -99,7 +99,7 @@ test "a rotation by half the word swaps the halves" {
 }
 
 test "a 64-bit generator jumps in words of 32 bits" {
-  jump = xoroshiro128().recut(Shape { words: 4, width: 32 }).big_power(generators.two_to_the(64))
+  jump = xoroshiro128().recut(Shape { words: 4, width: 32 }).big_power(two_to_the(64))
   expect jump.apply([1, 0, 2, 0]) == [0x1df0a7b5, 0x66fbd4be, 0xb4aa3172, 0x830c3ddb]
 }
 

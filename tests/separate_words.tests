@@ -1,6 +1,7 @@
 // States whose words each change on their own.
-import bitlinear { LinearMap, Shape, StateMap, Width, from_columns, identity }
-import ./chains { Step, chain, xorshift64 }
+import bitlinear { LinearMap, Shape, StateMap, Width, identity }
+import ./chains { Step, chain }
+import ./known_maps { pack, spread, xorshift64 }
 import ./samples { Density, Sample, cut }
 import ./state_samples { SmallShape, extreme_shapes }
 
@@ -10,16 +11,8 @@ fn side_by_side(maps: [LinearMap]) -> StateMap {
   bitlinear.from_words(List.filled_by(maps.size, index => s[index].then(maps[index])))
 }
 
-fn spread() -> LinearMap {
-  from_columns(List.filled_by(64, bit => if bit < 32 { u64(1) << (2 * bit) } else { 0 }))
-}
-
-fn pack() -> LinearMap {
-  from_columns(List.filled_by(64, bit => if bit % 2 == 0 { u64(1) << (bit / 2) } else { 0 }))
-}
-
 test "spreading both coordinates of a point takes twice as much as one" {
-  map = side_by_side([spread(), spread()])
+  map = side_by_side([spread(64), spread(64)])
   program = map.to_program()
   expect map.apply([0xffff_ffff, 0x1_0000_0005]) == [0x5555_5555_5555_5555, 0x11]
   expect program.run([0xffff_ffff, 0x1_0000_0005]) == [0x5555_5555_5555_5555, 0x11]
@@ -27,15 +20,15 @@ test "spreading both coordinates of a point takes twice as much as one" {
 }
 
 test "a word that's left alone adds nothing to a spread" {
-  expect side_by_side([spread(), identity(64)]).to_program().instruction_count() <= 20
+  expect side_by_side([spread(64), identity(64)]).to_program().instruction_count() <= 20
 }
 
 test "packing 16 words takes 16 times as much as one" {
-  expect side_by_side(List.filled(16, pack())).to_program().instruction_count() <= 320
+  expect side_by_side(List.filled(16, pack(64))).to_program().instruction_count() <= 320
 }
 
 test "words with a constant, with an inverse and with no change keep their own lists" {
-  maps = [pack().xor_constant(1), xorshift64(), identity(64)]
+  maps = [pack(64).xor_constant(1), xorshift64(), identity(64)]
   program = side_by_side(maps).to_program()
   expect side_by_side(maps).apply([0x55, 1, 9]) == [0xe, 0x4082_2041, 9]
   expect program.run([0x55, 1, 9]) == [0xe, 0x4082_2041, 9]
@@ -63,10 +56,7 @@ fn Change.map(self, width: Width) -> LinearMap {
       identity(width).xor_shift_left(3).xor_shift_right(2).xor_constant(cut(constant, width))
     :steps(steps) => chain(width, steps)
     :random(density, seed) => Sample { width, density, seed }.map()
-    :spreading(constant) => from_columns(
-      List.filled_by(width, bit => if 2 * bit < width { u64(1) << (2 * bit) } else { 0 }),
-      cut(constant, width),
-    )
+    :spreading(constant) => spread(width).xor_constant(cut(constant, width))
   }
 }
 

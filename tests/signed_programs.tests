@@ -3,7 +3,8 @@ import bitlinear {
   Distance, LinearMap, Operation, Program, Shift, Term, Width, from_columns, from_words,
   state_words, Shape, identity,
 }
-import ./signed_shifts { crc_step, doubling, zigzag }
+import ./known_maps { crc_step, zigzag }
+import ./known_state_maps { doubling }
 
 fn printed(map: LinearMap) -> (Text, Int) {
   program = map.to_program()

@@ -1,25 +1,10 @@
 // The signed right shift, and the codes and checksums that are written with it.
-import bitlinear { Distance, LinearMap, Shape, StateMap, Width, from_words, identity, state_words }
+import bitlinear { Width, identity }
 import sim
 import tasks
+import ./known_maps { crc_step, zigzag }
+import ./known_state_maps { doubling }
 import ./samples { cut, is_set }
-
-pub fn zigzag(width: Width) -> LinearMap {
-  x = identity(width)
-  x.shift_left(1).add(x.shift_right_signed(width - 1))
-}
-
-pub fn crc_step(width: Width, polynomial: u64) -> LinearMap {
-  x = identity(width)
-  x.shift_left(1).add(x.shift_right_signed(width - 1).mask(polynomial))
-}
-
-// Doubles a number of two words in GF(2^128), as XTS does to its tweak.
-pub fn doubling() -> StateMap {
-  [a, b] = state_words(Shape { words: 2, width: 64 }) else panic("it has two words")
-  t = b.shift_right_signed(63).mask(0x87)
-  from_words([a.shift_left(1).add(t), b.shift_left(1).add(a.shift_right(63))])
-}
 
 fn as_signed(word: u64, width: Width) -> i128 {
   if is_set(word, width - 1) { i128(word) - (i128(1) << width) } else { i128(word) }

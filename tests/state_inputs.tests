@@ -1,8 +1,7 @@
 import big { Nat }
 import bitlinear { Shape, from_words, state_words }
-import ./generators { two_to_the }
+import ./known_state_maps { folding, two_to_the }
 import ./samples { Density }
-import ./state_inverses { folding }
 import ./state_samples { StateSample, one_bit, random_model, seeded_state, xor, zeros }
 
 // Every state of a tiny shape, from the smallest up.

@@ -1,5 +1,5 @@
-import bitlinear { Shape, StateCollision, StateMap, from_words, state_identity, state_words }
-import ./generators { marsaglia_seed, xorshift128 }
+import bitlinear { StateCollision, state_identity }
+import ./known_state_maps { folding, marsaglia_seed, xorshift128 }
 import ./state_samples { StateModel, StateSample, extreme_shapes, random_model, seeded_state }
 
 // Returns whether the map has an inverse.
@@ -37,14 +37,6 @@ test "maps of an extreme shape are inverted, or shown to have no inverse" {
 test "xorshift128 takes a step back" {
   expect xorshift128().inverse().apply([362436069, 521288629, 88675123, 3701687786])
     == marsaglia_seed
-}
-
-// a ^= b; b = a
-pub fn folding() -> StateMap {
-  var s = state_words(Shape { words: 2, width: 64 })
-  s[0] = s[0].add(s[1])
-  s[1] = s[0]
-  from_words(s)
 }
 
 test "a step that loses a word has no inverse" {

@@ -1,6 +1,6 @@
 import bitlinear { Shape, StateMap, Width, identity, state_from_columns, state_identity }
 import ./chains { Step, chain }
-import ./generators {
+import ./known_state_maps {
   two_to_the, xoroshiro, xoroshiro128, xorshift1024, xorshift128, xoshiro, xoshiro256,
 }
 import ./samples { Sample }

@@ -1,5 +1,6 @@
 import bitlinear { Width, identity }
-import ./chains { Step, chain, walk, xorshift32, xorshift64 }
+import ./chains { Step, chain, walk }
+import ./known_maps { xorshift32, xorshift64 }
 import ./samples { cut }
 
 expect xorshift32().apply(2463534242) == 723471715
