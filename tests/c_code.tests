@@ -1,10 +1,6 @@
 // What the text looks like. test/compile_c.stet has a C compiler confirm what it means.
-import bitlinear { LinearMap, Operation, Program, Term, identity }
-
-fn printed(map: LinearMap) -> (Text, Int) {
-  program = map.to_program()
-  ("{program}", program.instruction_count())
-}
+import bitlinear { Operation, Program, Term, identity }
+import ./helpers { operator_count, printed }
 
 test printed {
   identity(32).xor_shift_left(13)             => ("x ^= x << 13;", 2)
@@ -51,12 +47,7 @@ test "a function takes the narrowest type, and masks a left shift if the word is
 expect identity(1).to_program().to_c("f") == "uint8_t f(uint8_t x) \{\n  return x;\n}"
 
 test "the instruction count is the number of operators in the text" (program: Program) {
-  text = "{program}"
-
-  // A rotation is written as two shifts and a `|`, and counts as one. So does a narrow word's
-  // signed shift, which is written as `(int8_t)(x << 3) >> 4`.
-  shifts = text.count("<<") + text.count(">>") - text.count("|") - text.count("_t)(")
-  expect program.instruction_count() == shifts + text.count("&") + text.count("^")
+  expect program.instruction_count() == operator_count("{program}")
 }
 
 fn signed_shift(width: bitlinear.Width, distance: bitlinear.Distance, mask: u64) -> (Text, Int) {

@@ -1,7 +1,6 @@
 // A caller's mistake has to stop the call. Cutting a word to fit would give a wrong answer quietly.
 import bitlinear { Operation, Program, Term, Width, from_columns, identity }
-import sim
-import tasks
+import ./helpers { is_stopped }
 import ./samples { cut }
 
 type Mistake =
@@ -49,8 +48,7 @@ fn make(mistake: Mistake, width: Width) {
 test "a word, a bit or a map of the wrong width is refused" {
   mistake = each(Mistake.all)
   width = each(1, 63)
-  sim.allow_panics(1)
-  expect tasks.isolated(() => make(mistake, width)) fails tasks.StopReport { .. }
+  expect is_stopped(() => make(mistake, width))
 }
 
 // Each call that takes a word of some width.
@@ -80,13 +78,5 @@ test "every call takes a word just if it fits the width" (
 ) {
   call = each(Call.all)
   word = cut(number, width) | (u64(1) << extra_bit)
-  sim.allow_panics(1)
-  is_taken = tasks.isolated(() => {
-    pass_word(call, word, width, term, operation)
-    true
-  }) catch tasks.StopReport { .. } {
-    false
-  }
-
-  expect is_taken == (extra_bit < width)
+  expect is_stopped(() => pass_word(call, word, width, term, operation)) == (extra_bit >= width)
 }

@@ -1,15 +1,10 @@
 // The lists that use a signed shift.
 import bitlinear {
-  Distance, LinearMap, Operation, Program, Shift, Term, Width, from_columns, from_words,
-  state_words, Shape, identity,
+  Operation, Program, Shift, Term, Width, from_columns, from_words, state_words, Shape, identity,
 }
+import ./helpers { printed }
 import ./known_maps { crc_step, zigzag }
 import ./known_state_maps { doubling }
-
-fn printed(map: LinearMap) -> (Text, Int) {
-  program = map.to_program()
-  ("{program}", program.instruction_count())
-}
 
 test printed {
   identity(32).shift_right_signed(4) => ("x = (int32_t)x >> 4;", 1)

@@ -1,7 +1,6 @@
 // The signed right shift, and the codes and checksums that are written with it.
 import bitlinear { Width, identity }
-import sim
-import tasks
+import ./helpers { is_stopped }
 import ./known_maps { crc_step, zigzag }
 import ./known_state_maps { doubling }
 import ./samples { cut, is_set }
@@ -62,8 +61,7 @@ fn shift_by(call: Call, distance: Int) {
 test "a distance over 63 stops the call" {
   call = each(Call.all)
   shift_by(call, 63)
-  sim.allow_panics(1)
-  expect tasks.isolated(() => shift_by(call, 64)) fails tasks.StopReport { .. }
+  expect is_stopped(() => shift_by(call, 64))
 }
 
 test "a number of two words is doubled" {

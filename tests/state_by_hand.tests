@@ -1,11 +1,12 @@
 // Programs for states that are written by hand, with masks and constants of any width.
 import bitlinear { Operand, Shape, StateOperation, StateProgram, Term, Variable }
 import ./chains { Step, walk }
+import ./helpers { operator_count }
 import ./samples { cut }
 import ./state_samples { SmallShape, seeded_state }
 
 // The variables are numbered through the words and then the temporaries, modulo how many there are.
-pub data Statement { target: u8, operands: List<(u8, Term)>, constant: u64 }
+data Statement { target: u8, operands: List<(u8, Term)>, constant: u64 }
 
 const temporaries = 2
 
@@ -14,7 +15,7 @@ fn variable(number: u8, shape: Shape) -> Variable {
   if at < shape.words { :word(at) } else { :temporary(at - shape.words) }
 }
 
-pub fn written(shape: Shape, statements: [Statement]) -> StateProgram {
+fn written(shape: Shape, statements: [Statement]) -> StateProgram {
   operations = statements.map(statement => StateOperation {
     target: variable(statement.target, shape),
     operands: statement.operands.map(((from, term)) => Operand {
@@ -100,10 +101,5 @@ test "a state's instruction count is the number of operators in the text" (
   statements: List<Statement>,
 ) {
   program = written(size.shape(), statements)
-  text = "{program}"
-
-  // A rotation is written as two shifts and a `|`, and counts as one. So does a narrow word's
-  // signed shift, which is written as `(int8_t)(x << 3) >> 4`.
-  shifts = text.count("<<") + text.count(">>") - text.count("|") - text.count("_t)(")
-  expect program.instruction_count() == shifts + text.count("&") + text.count("^")
+  expect program.instruction_count() == operator_count("{program}")
 }

@@ -3,18 +3,7 @@ import bitlinear {
   Operand, Shape, StateOperation, StateProgram, Term, Variable, from_words, identity,
   state_from_columns, state_identity, state_words,
 }
-import sim
-import tasks
-
-fn is_stopped(call: fn()) -> Bool {
-  sim.allow_panics(1)
-  tasks.isolated(() => {
-    call()
-    false
-  }) catch tasks.StopReport { .. } {
-    true
-  }
-}
+import ./helpers { is_stopped }
 
 test "a shape outside the limits is refused" {
   (words, width) = each((17, 64), (17, 61), (32, 33), (25, 41), (33, 1), (1, 65), (0, 8), (8, 0))

@@ -3,11 +3,11 @@ import ./chains { Step, chain }
 import ./known_state_maps {
   two_to_the, xoroshiro, xoroshiro128, xorshift1024, xorshift128, xoshiro, xoshiro256,
 }
+import ./lines { Line, describe, follow }
 import ./samples { Sample }
 import ./state_samples {
   SmallShape, StateSample, extreme_shapes, one_bit, random_model, seeded_state, zeros,
 }
-import ./state_words { Line, describe, follow }
 
 test "a state's program reproduces its map, within the limit" (sample: StateSample) {
   (shape, model) = (sample.shape(), sample.model())
