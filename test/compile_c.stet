@@ -2,7 +2,8 @@
 // that of a program that's written by hand with `run`.
 import bitlinear { LinearMap, Operation, Program, Term, Width }
 import random
-import ../tests/samples { random_word }
+import ../tests/known_maps { crc_step, moving_bits }
+import ../tests/samples { cut, random_word }
 import ./c_support { every_shift, narrowest_type, random_operation, run_c }
 
 // A program, and what its C function has to return for each of the words that are tried.
@@ -20,11 +21,12 @@ fn sample_maps(edit rng: random.Rng, width: Width) -> List<LinearMap> {
     x.rotate_left(b),
     x.rotate_left(a).mask(mask).add(x.shift_right(b)),
     x.shift_right_signed(a).add(x.shift_left(b)),
-    x.shift_left(1).add(x.shift_right_signed(63).mask(mask)),
+    crc_step(width, mask),
+    crc_step(width, 0x1b),  // On 8 bits, this multiplies by x in AES's field.
     x.shift_right(1).add(x.shift_left(width - 1).shift_right_signed(63).mask(mask)),
     xorshift,
     xorshift.inverse() catch e { panic("{e}") },
-    bitlinear.from_columns(List.filled_by(width, bit => u64(1) << (width - 1 - bit))),
+    moving_bits(width, bit => width - 1 - bit),
     bitlinear.from_columns(List.filled_by(width, _ => random_word(edit rng, width)), mask),
   ]
 }
@@ -68,7 +70,7 @@ fn c_source(cases: [Case], words: [u64], width: Width) -> Text {
 // Returns how many functions were tried.
 fn check_width(width: Width) -> Int {
   var rng = random.new(width)
-  words = [0, u64.max_value() >> (64 - width)]
+  words = [0, u64.max_value(), 0x57, 0xae].map(word => cut(word, width))
     + List.filled_by(width, bit => u64(1) << bit)
     + List.filled_by(4, _ => random_word(edit rng, width))
 
@@ -92,16 +94,7 @@ fn check_width(width: Width) -> Int {
   cases.size
 }
 
-// Multiplying by x in AES's field.
-fn check_xtime() {
-  x = bitlinear.identity(8)
-  program = x.shift_left(1).add(x.shift_right_signed(7).mask(0x1b)).to_program()
-  printed = run_c("xtime", c_source([Case { program, outputs: [0xae, 0x47] }], [0x57, 0xae], 8))
-  if printed.trim() != "{0xae} {0x47}" { panic("tmp/xtime.c gives {printed}") }
-}
-
 fn main() {
-  check_xtime()
   var count = 0
   for width in 1..=64 { count += check_width(width) }
 
