@@ -37,6 +37,7 @@ fn Leader.after<P: Candidate + Copy>(self, round: Round, proposals: [P], map: P.
 
   var leader = copy self
   for program in proposals {
+    // Whatever replaces the leader has been checked, and ranks lower.
     invariant identical(leader, self) or leader.has_replaced(self, round, map)
 
     if leader.loses_to(program, round) and program.comes_to(map) {

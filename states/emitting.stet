@@ -8,10 +8,26 @@ pub fn StateMap.to_program(self) -> StateProgram {
   claim terminates
   claim result.reproduces(self)
   claim result.instruction_count() <= 3 * @shape.bits() * @shape.words
-  claim result.is_same_or_shorter(@unsigned_leader(@word_by_word(), mixed(self)).program)
+  claim result.is_same_or_shorter(@searched_leader().program)
   claim if @own_programs() is some(programs) {
     result.instruction_count() <= programs.sum(own => own.length())
   }
+
+  leader = @searched_leader()
+
+  // This one is proved to be right, so it isn't turned back into a map.
+  if @separate_program() is some(joined) and leader.loses_to(joined, :separate_words) {
+    return joined
+  }
+
+  leader.program
+}
+
+// The best program before the round for separate words.
+fn StateMap.searched_leader(self) -> Leader<StateProgram> {
+  claim result.round != :separate_words and result.program.reproduces(self)
+  claim result.program.length() <= 3 * @shape.bits() * @shape.words
+  claim result.program.is_same_or_shorter(@unsigned_leader(@word_by_word(), mixed(self)).program)
 
   (plain, drafts) = (@word_by_word(), mixed(self))
   signed = [plain] + drafts.map(draft => draft.program(winners => winners.signed))
@@ -21,16 +37,9 @@ pub fn StateMap.to_program(self) -> StateProgram {
     .map(draft => draft.program(winners => winners.overall))
     .filter(program => not signed.has(program))
 
-  leader = @unsigned_leader(plain, drafts)
+  @unsigned_leader(plain, drafts)
     .after(:signed, signed.map(program => program.with_signed_shifts()), self)
     .after(:swapped_signed, swapped.map(program => program.with_signed_shifts()), self)
-
-  // This one is proved to be right, so it isn't turned back into a map.
-  if @separate_program() is some(joined) and leader.loses_to(joined, :separate_words) {
-    return joined
-  }
-
-  leader.program
 }
 
 // The best program without signed shifts.
